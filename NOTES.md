@@ -1,0 +1,15 @@
+# Notes
+
+## Open questions
+- **"Smaller than any list of them."** No code can beat every list format on every input. It's taken to mean that the bits for the order, log2(n!) for n different items, are saved. Patterns inside the items aren't searched for.
+- **"The plain sorted form."** It's taken to be the count, and then each item after its length, with repeats written out.
+- **"Item count."** It's taken to include repeats, since those fill the memory of whoever lists the items.
+- **Damage.** The spec asks for no checksum, so there's none, and a changed byte can decode as other items.
+
+## Rules that must always hold
+1. I get back every item that I packed, exactly as many times as I packed it, and nothing else.
+2. The same items give the same bytes, in whatever order I list them.
+3. Items come back in sorted order.
+4. I don't pay for an order, and never get more bytes than the plain sorted form takes.
+5. Bytes that claim more items than my limit are refused before any item is unpacked.
+6. No bytes, however damaged, crash or hang the program that reads them.
