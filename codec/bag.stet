@@ -1,0 +1,103 @@
+// Gives each bag of items a single description, which is all that the encoders see of it.
+
+pub type Count = Int where it >= 0
+
+// An item, and how many times it's in the bag.
+pub data Entry { item: [u8], count: Count = 1 }
+
+// The counts add up to more than an Int holds.
+pub data CountOverflow {}
+
+CountOverflow is Shown {
+  fn text(self) -> Text { "the counts add up to more than {Int.max_value()}" }
+}
+
+pub type Bag { pub readonly entries: List<Entry>, pub readonly total: Count }
+  claim every i in 1..@entries.size { @entries[i - 1].item < @entries[i].item }
+  claim every entry in @entries { entry.count > 0 }
+  claim @total == @entries.sum(entry => entry.count)
+
+pub spec fn count_of(entries: [Entry], item: [u8]) -> Int {
+  entries.sum(entry => if entry.item == item { entry.count } else { 0 })
+}
+
+// Sorts the entries, merges those of the same item, and drops those whose count is 0.
+pub fn Bag.of(take given: List<Entry>) -> Bag fails CountOverflow {
+  claim if succeeds {
+    every item: [u8] { count_of(result.entries, item) == count_of(old given, item) }
+  }
+
+  given.sort_by(entry => entry.item)
+
+  var entries = List<Entry>(), total: Count = 0
+  for at, entry in given {
+    invariant every item: [u8] { count_of(entries, item) == count_of(given[..at], item) }
+    invariant every i in 1..entries.size { entries[i - 1].item < entries[i].item }
+    invariant every kept in entries { kept.count > 0 }
+    invariant total == entries.sum(kept => kept.count)
+    invariant if entries.size > 0 {
+      every i in at..given.size { entries[entries.size - 1].item <= given[i].item }
+    }
+
+    if entry.count == 0 { continue }
+    total = total.checked_add(entry.count) else fail CountOverflow {}
+    if entries.size > 0 and entries[entries.size - 1].item == entry.item {
+      entries[entries.size - 1].count += entry.count
+    } else {
+      entries.push(entry)
+    }
+  }
+
+  Bag { entries, total }
+}
+
+// Two bags that hold each item equally often can't be told apart.
+pub proof fn same_counts_same_bag(a: Bag, b: Bag) {
+  require every item: [u8] { count_of(a.entries, item) == count_of(b.entries, item) }
+
+  claim identical(a, b)
+
+  same_counts_same_entries(a.entries, b.entries)
+}
+
+spec fn is_canonical(entries: [Entry]) -> Bool {
+  (every i in 1..entries.size { entries[i - 1].item < entries[i].item })
+    and (every entry in entries { entry.count > 0 })
+}
+
+proof fn same_counts_same_entries(a: [Entry], b: [Entry]) {
+  require is_canonical(a), is_canonical(b)
+  require every item: [u8] { count_of(a, item) == count_of(b, item) }
+
+  claim identical(a, b)
+
+  if a.size > 0 {
+    count_up_to_first(a, a[0].item)
+    count_up_to_first(b, a[0].item)
+  }
+
+  if b.size > 0 {
+    count_up_to_first(a, b[0].item)
+    count_up_to_first(b, b[0].item)
+  }
+
+  if a.size > 0 and b.size > 0 {
+    prove identical(a[0], b[0])
+    prove every item: [u8] { count_of(a[1..], item) == count_of(b[1..], item) } by {
+      prove count_of(a, item) == count_of(b, item)
+    }
+
+    same_counts_same_entries(a[1..], b[1..])
+  }
+}
+
+proof fn count_up_to_first(entries: [Entry], item: [u8]) {
+  require is_canonical(entries)
+
+  claim if entries.size == 0 or item < entries[0].item { count_of(entries, item) == 0 }
+  claim if entries.size > 0 and item == entries[0].item {
+    count_of(entries, item) == entries[0].count
+  }
+
+  if entries.size > 0 { count_up_to_first(entries[1..], item) }
+}
