@@ -1,0 +1,34 @@
+// The plain form: each item after its length, in sorted order, with repeats written out.
+
+import ./bag { Bag, Count, Entry }
+import ./wire { Damaged, Input }
+
+pub fn write(edit out: List<u8>, bag: Bag) {
+  for entry in bag.entries {
+    for _ in 0..entry.count { wire.put_length_prefixed(edit out, entry.item) }
+  }
+}
+
+pub data Reader { input: Input, remaining: Count }
+
+pub fn Reader.next(edit self) -> Entry? fails Damaged {
+  if @remaining == 0 {
+    @input.expect_end()
+    return none
+  }
+
+  // An item's count isn't known until a different item follows it.
+  item = @input.length_prefixed()
+  var count = 1
+  while count < @remaining {
+    var ahead = @input
+    following = ahead.length_prefixed()
+    if following > item { break }
+    if following < item { fail :malformed }
+    @input = ahead
+    count += 1
+  }
+
+  @remaining -= count
+  Entry { item, count }
+}

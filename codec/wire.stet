@@ -1,0 +1,52 @@
+// The byte-sized fields that both forms are made of, and the ways that reading can fail.
+
+import leb128
+
+pub type Damaged = truncated | malformed | trailing_bytes
+
+Damaged is Shown {
+  fn text(self) -> Text {
+    match self {
+      :truncated => "the packed bytes end too soon"
+      :malformed => "the packed bytes don't describe a sorted bag of items"
+      :trailing_bytes => "there are more bytes after the last item"
+    }
+  }
+}
+
+pub fn varint_size(number: u64) -> Size {
+  claim result == leb128.encoding(Int(number)).size
+
+  max(number.bit_width(), 1).ceil_div(7)
+}
+
+pub fn put_length_prefixed(edit out: List<u8>, bytes: [u8]) {
+  leb128.put(edit out, u64(bytes.size))
+  out.extend(bytes)
+}
+
+// The bytes that haven't been read yet.
+pub data Input { rest: [u8] }
+
+pub fn Input.varint(edit self) -> u64 fails Damaged {
+  var end = 0
+  number = leb128.read(@rest, edit end) else {
+    fail if @rest.size < leb128.max_size { :truncated } else { :malformed }
+  }
+
+  @rest = @rest[end..]
+  number
+}
+
+pub fn Input.bytes(edit self, size: u64) -> [u8] fails Damaged {
+  if size > u64(@rest.size) { fail :truncated }
+  bytes = @rest[..Int(size)]
+  @rest = @rest[Int(size)..]
+  bytes
+}
+
+pub fn Input.length_prefixed(edit self) -> [u8] fails Damaged { @bytes(@varint()) }
+
+pub fn Input.expect_end(self) fails Damaged {
+  if not @rest.is_empty() { fail :trailing_bytes }
+}
