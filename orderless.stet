@@ -17,6 +17,9 @@ pub type Count = bag.Count
 // A borrowed `item`, and the `count` of times that it occurs, which is 1 unless it's given.
 pub type Entry = bag.Entry
 
+// An `item` that a Reader has unpacked, and its `count`.
+pub type OwnedEntry = bag.OwnedEntry
+
 // The counts that were given to `encode_counts` add up to more than an Int holds.
 pub type CountOverflow = bag.CountOverflow
 
@@ -94,4 +97,4 @@ pub fn Reader.new(packed: [u8], max_items: Count) -> Reader fails TooManyItems |
 pub fn Reader.remaining(self) -> Count { @body.remaining }
 
 // Returns the next different item with its count, or none after the last.
-pub fn Reader.next(edit self) -> Entry? fails Damaged { @body.next() }
+pub fn Reader.next(edit self) -> OwnedEntry? fails Damaged { @body.next() }

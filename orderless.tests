@@ -26,9 +26,9 @@ test "a reader gives each item once, with its count" {
   packed = encode(["b", "a", "b"])
   var reader = Reader.new(packed, 3)
   expect reader.remaining() == 3
-  expect reader.next() == Entry { item: "a", count: 1 }
+  expect reader.next() == OwnedEntry { item: "a", count: 1 }
   expect reader.remaining() == 2
-  expect reader.next() == Entry { item: "b", count: 2 }
+  expect reader.next() == OwnedEntry { item: "b", count: 2 }
   expect reader.next() is none
   expect reader.next() is none
 }

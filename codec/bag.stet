@@ -5,6 +5,8 @@ pub type Count = Int where it >= 0
 // An item, and how many times it's in the bag.
 pub data Entry { item: [u8], count: Count = 1 }
 
+pub data OwnedEntry { item: List<u8>, count: Count }
+
 // The counts add up to more than an Int holds.
 pub data CountOverflow {}
 

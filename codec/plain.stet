@@ -1,6 +1,6 @@
 // The plain form: each item after its length, in sorted order, with repeats written out.
 
-import ./bag { Bag, Count, Entry }
+import ./bag { Bag, Count, OwnedEntry }
 import ./wire { Damaged, Input }
 
 pub fn write(edit out: List<u8>, bag: Bag) {
@@ -11,7 +11,7 @@ pub fn write(edit out: List<u8>, bag: Bag) {
 
 pub data Reader { input: Input, remaining: Count }
 
-pub fn Reader.next(edit self) -> Entry? fails Damaged {
+pub fn Reader.next(edit self) -> OwnedEntry? fails Damaged {
   if @remaining == 0 {
     @input.expect_end()
     return none
@@ -30,5 +30,5 @@ pub fn Reader.next(edit self) -> Entry? fails Damaged {
   }
 
   @remaining -= count
-  Entry { item, count }
+  OwnedEntry { item, count }
 }

@@ -1,0 +1,231 @@
+// The tree form, which describes a bag's different items by how they divide at each bit.
+//
+// It has two parts. The first, which follows its length, is range coded. It has a Summary, and then
+// the branches, depth first and left before right:
+//
+//   several items  whether one ends here, if one could. If none does, how many have a 0 bit next
+//   a lone item    its length, and the rest of the byte that the branch is in
+//
+// Each item is followed by how often it's repeated. The second part has the tails, which are the
+// remaining whole bytes of the lone items, as they are.
+
+import ./adaptive { Flag, Number }
+import ./bag { Bag, Count, Entry, OwnedEntry }
+import ./range_coder { BitCount, Decoder, Encoder }
+import ./splits { Splits }
+import ./wire { Damaged, Input }
+
+// The items that share their first `depth` bits. None of them is shorter than `min_length` bytes.
+type Branch { size: Size, depth: Count, last_bit: Bool, min_length: Size }
+
+fn Branch.can_end_an_item(self) -> Bool { @depth == 8 * @min_length }
+
+fn Branch.bits_left_in_byte(self) -> BitCount { (8 - @depth % 8) % 8 }
+
+// Each length has its own odds that an item ends there, until the long ones share the last.
+const end_contexts = 64
+
+fn Branch.end_context(self) -> Size { min(@min_length, end_contexts - 1) }
+
+// What a writer and a reader both know as they go through the tree.
+type Walk {
+  longest: Size,
+  repeats_left: Count,
+  pending: List<Branch>,
+  splits: Splits,
+  ends: [Flag; end_contexts],
+  lengths: Number,
+  repeats: Number,
+}
+
+fn Walk.new(summary: Summary) -> Walk {
+  Walk {
+    longest: summary.longest,
+    repeats_left: summary.repeats,
+    pending: [
+      Branch { size: summary.distinct, depth: 0, last_bit: false, min_length: summary.shortest },
+    ],
+    splits: Splits.new(),
+    ends: [Flag.new(); end_contexts],
+    lengths: Number.new(),
+    repeats: Number.new(),
+  }
+}
+
+// Queues the items that are longer than the branch's depth.
+fn Walk.pass_end(edit self, branch: Branch, has_ended: Bool) {
+  @pending.push(Branch {
+    ..branch,
+    size: branch.size - Int(has_ended),
+    min_length: branch.min_length + 1,
+  })
+}
+
+inline fn Walk.divide(edit self, branch: Branch, left: Size) {
+  depth = branch.depth + 1
+  if left < branch.size {
+    @pending.push(Branch { ..branch, size: branch.size - left, depth, last_bit: true })
+  }
+
+  if left > 0 {
+    @pending.push(Branch { ..branch, size: left, depth, last_bit: false })
+  }
+}
+
+// The last item has all the repeats that are left.
+fn Walk.min_repeats(self) -> Count {
+  if @pending.is_empty() { @repeats_left } else { 0 }
+}
+
+// `repeats` counts each item's copies after its first.
+type Summary { distinct: Size, repeats: Count, shortest: Size, longest: Size }
+
+fn Summary.of(bag: Bag) -> Summary {
+  var shortest = Size.largest(), longest: Size = 0
+  for entry in bag.entries {
+    shortest = min(shortest, entry.item.size)
+    longest = max(longest, entry.item.size)
+  }
+
+  Summary { distinct: bag.entries.size, repeats: bag.total - bag.entries.size, shortest, longest }
+}
+
+fn Summary.write(self, edit encoder: Encoder, total: Count) {
+  var number = Number.new()
+  number.write(edit encoder, @repeats, 0, total - 1)
+  number.write(edit encoder, @shortest, 0, Size.largest())
+  number.write(edit encoder, @longest - @shortest, 0, Size.largest() - @shortest)
+}
+
+// A split takes at least a bit. It adds at most one branch and two places for an item to end, so a
+// coded byte can't tell more items apart than this.
+const max_items_per_coded_byte = 32
+
+fn Summary.read(edit decoder: Decoder, total: Count, coded_size: Size) -> Summary fails Damaged {
+  if total == 0 { fail :malformed }
+
+  var number = Number.new()
+  repeats = number.read(edit decoder, 0, total - 1)
+  shortest = number.read(edit decoder, 0, Size.largest())
+  longest = shortest + number.read(edit decoder, 0, Size.largest() - shortest)
+
+  // Without this, a few bytes could ask for the odds of a split that take gigabytes to work out.
+  if total - repeats > max_items_per_coded_byte * coded_size { fail :malformed }
+  Summary { distinct: total - repeats, repeats, shortest, longest }
+}
+
+pub fn write(edit out: List<u8>, bag: Bag) {
+  require bag.total > 0
+
+  summary = Summary.of(bag)
+  var writer = Writer { walk: Walk.new(summary), encoder: Encoder.new(), tails: [] }
+  summary.write(edit writer.encoder, bag.total)
+  for at in 0..bag.entries.size { writer.write_first(bag.entries[at..]) }
+
+  Writer { encoder, tails, .. } = take writer
+  wire.put_length_prefixed(edit out, encoder.finish())
+  out.extend(tails)
+}
+
+type Writer { walk: Walk, encoder: Encoder, tails: List<u8> }
+
+// Writes the first of the entries that are left, and the branches on the way to it.
+fn Writer.write_first(edit self, entries: [Entry]) {
+  @write_item(entries)
+  repeats = entries[0].count - 1
+  @walk.repeats.write(edit @encoder, repeats, @walk.min_repeats(), @walk.repeats_left)
+  @walk.repeats_left -= repeats
+}
+
+fn Writer.write_item(edit self, entries: [Entry]) {
+  item = entries[0].item
+  while @walk.pending.pop() is some(branch) {
+    if branch.size == 1 {
+      @write_lone_item(branch, item)
+      return
+    }
+
+    if branch.can_end_an_item() {
+      has_ended = item.size == branch.min_length
+      @walk.ends[branch.end_context()].write(edit @encoder, has_ended)
+      @walk.pass_end(branch, has_ended)
+      if has_ended { return }
+    } else {
+      left = entries[..branch.size].partition_point(entry => not bit_at(entry.item, branch.depth))
+      @walk.splits.write(edit @encoder, branch.size, left)
+      @walk.divide(branch, left)
+    }
+  }
+}
+
+fn Writer.write_lone_item(edit self, branch: Branch, item: [u8]) {
+  @walk.lengths.write(edit @encoder, item.size, branch.min_length, @walk.longest)
+  bit_count = branch.bits_left_in_byte()
+  if bit_count > 0 {
+    @encoder.put_bits(Int(item[branch.depth / 8]) % (1 << bit_count), bit_count)
+  }
+
+  @tails.extend(item[branch.depth.ceil_div(8)..])
+}
+
+fn bit_at(item: [u8], depth: Count) -> Bool { (item[depth / 8] & (u8(0x80) >> (depth % 8))) != 0 }
+
+// `item` holds the latest item, whose first bits the next one shares.
+pub type Reader { walk: Walk, decoder: Decoder, tails: Input, item: List<u8> }
+
+pub fn Reader.new(take input: Input, total: Count) -> Reader fails Damaged {
+  coded = input.length_prefixed()
+  var decoder = Decoder.new(coded)
+  summary = Summary.read(edit decoder, total, coded.size)
+  Reader { walk: Walk.new(summary), decoder, tails: input, item: [] }
+}
+
+pub fn Reader.next(edit self) -> OwnedEntry? fails Damaged {
+  if @walk.pending.is_empty() {
+    if not @decoder.is_at_end() { fail :malformed }
+    @tails.expect_end()
+    return none
+  }
+
+  @read_item()
+  repeats = @walk.repeats.read(edit @decoder, @walk.min_repeats(), @walk.repeats_left)
+  @walk.repeats_left -= repeats
+  OwnedEntry { item: @item, count: repeats + 1 }
+}
+
+fn Reader.read_item(edit self) fails Damaged {
+  while @walk.pending.pop() is some(branch) {
+    if branch.min_length > @walk.longest { fail :malformed }
+    @enter(branch)
+    if branch.size == 1 {
+      @read_lone_item(branch)
+      return
+    }
+
+    if branch.can_end_an_item() {
+      has_ended = @walk.ends[branch.end_context()].read(edit @decoder)
+      @walk.pass_end(branch, has_ended)
+      if has_ended { return }
+    } else {
+      left = @walk.splits.read(edit @decoder, branch.size)
+      @walk.divide(branch, left)
+    }
+  }
+}
+
+// Makes `item` the bits that lead to the branch, padded with zeros to a whole byte.
+inline fn Reader.enter(edit self, branch: Branch) {
+  if branch.depth == 0 { return }
+  at = (branch.depth - 1) / 8
+  shift = branch.bits_left_in_byte()
+  @item.truncate(at + 1)
+  @item.grow_to(at + 1, 0)
+  @item[at] = (((@item[at] >> shift) & 0xfe) | u8(Int(branch.last_bit))) << shift
+}
+
+fn Reader.read_lone_item(edit self, branch: Branch) fails Damaged {
+  length = @walk.lengths.read(edit @decoder, branch.min_length, @walk.longest)
+  bit_count = branch.bits_left_in_byte()
+  if bit_count > 0 { @item[branch.depth / 8] |= u8(@decoder.bits(bit_count)) }
+  @item.extend(@tails.bytes(u64(length - @item.size)))
+}

@@ -1,0 +1,68 @@
+import ./samples { Piece }
+
+fn written(bag: Bag) -> List<u8> {
+  var out = List<u8>()
+  write(edit out, bag)
+  out
+}
+
+fn expect_round_trip(take entries: List<Entry>) {
+  bag = Bag.of(entries)
+  bytes = written(bag)
+  var reader = Reader.new(Input { rest: bytes }, bag.total)
+  for entry in bag.entries {
+    expect reader.next() == OwnedEntry { item: entry.item, count: entry.count }
+  }
+
+  expect reader.next() is none
+}
+
+fn expect_items_round_trip(items: [List<u8>]) {
+  expect_round_trip(items.map(item => Entry { item }))
+}
+
+test "any items come back" (first: List<u8>, others: List<List<u8>>) {
+  expect_items_round_trip(others + [first])
+}
+
+test "items that share prefixes come back with their counts" (draws: List<(List<Piece>, u32)>) {
+  items = draws.map(draw => samples.item(draw.0))
+  entries = List.filled_by(items.size, i => Entry { item: items[i], count: draws[i].1 })
+  expect_round_trip(entries + [Entry { item: "a" }])
+}
+
+test "every set of the empty item and six short ones comes back" {
+  world: List<List<u8>> = [[], [0], [255], [0, 0], [0, 255], [255, 0], [255, 255]]
+  for members in 1..1 << world.size {
+    var items = List<List<u8>>()
+    for i, item in world {
+      if (members >> i) % 2 == 1 { items.push(item) }
+    }
+
+    expect_items_round_trip(items)
+  }
+}
+
+test "the densest trees aren't taken for forgeries" {
+  var items = List<List<u8>>()
+  for n in 0..4096 {
+    stem = [u8(n / 256), u8(n % 256)]
+    items.push(copy stem[..])
+    items.push(concat([stem, "x"]))
+  }
+
+  expect_items_round_trip(items)
+}
+
+test "a long chain of items that are each other's prefixes comes back" {
+  expect_items_round_trip(List.filled_by(300, length => List.filled(length, u8(0x5a))))
+}
+
+test "a very deep tree doesn't use up the stack" {
+  prefix = List.filled(20_000, u8(7))
+  expect_items_round_trip([prefix + [1], prefix + [2]])
+}
+
+test "the largest count comes back" {
+  expect_round_trip([Entry { item: "a", count: Int.max_value() - 1 }, Entry { item: "b" }])
+}
