@@ -9,6 +9,7 @@ import leb128
 import system
 import ./codec/bag { Bag }
 import ./codec/plain
+import ./codec/tree
 import ./codec/wire { Input }
 
 // A number of items, which can't be negative.
@@ -53,9 +54,19 @@ pub fn encode_counts(take entries: List<Entry>) -> List<u8> fails CountOverflow 
   encode_bag(Bag.of(entries))
 }
 
+// The packed bytes begin with a varint, which is twice the count of items, plus 1 for a tree.
 fn encode_bag(items: Bag) -> List<u8> {
+  header = 2 * u64(items.total)
   var out = List<u8>()
-  leb128.put(edit out, u64(items.total))
+  if items.total > 0 {
+    leb128.put(edit out, header + 1)
+    header_size = out.size
+    tree.write(edit out, items)
+    if not plain.fits(items, out.size - header_size) { return out }
+    out.clear()
+  }
+
+  leb128.put(edit out, header)
   plain.write(edit out, items)
   out
 }
@@ -70,31 +81,64 @@ pub fn decode(
   max_bytes: Size = system.default_decode_limit,
 ) -> List<List<u8>> fails TooManyItems | TooManyBytes | Damaged {
   var items = List<List<u8>>(), room = max_bytes
-  var reader = Reader.new(packed, max_items)
-  while reader.next() is some(entry) {
-    for _ in 0..entry.count {
-      if entry.item.size > room { fail TooManyBytes { max_bytes } }
-      room -= entry.item.size
-      items.push(entry.item)
-    }
+  for entry in Reader.new(packed, max_items) {
+    size = i128(entry.count) * entry.item.size
+    if size > room { fail TooManyBytes { max_bytes } }
+    room -= Int(size)
+
+    for _ in 1..entry.count { items.push(entry.item) }
+    items.push(entry.item)
   }
 
   items
 }
 
 // Streams the items back in sorted order, and holds only one at a time.
-pub type Reader { body: plain.Reader }
+//
+//     for entry in orderless.Reader.new(packed, max_items: 1_000_000) { … }
+pub type Reader {
+  body: Body,
+
+  // How many items are still to come, counting repeats.
+  pub readonly remaining: Count,
+}
+
+type Body = plain(plain.Reader) | tree(tree.Reader) | failed(Damaged)
 
 // Refuses bytes that claim more than `max_items` items, counting repeats.
 pub fn Reader.new(packed: [u8], max_items: Count) -> Reader fails TooManyItems | Damaged {
   var input = Input { rest: packed }
-  claimed = Int.of(input.varint()) else fail Damaged.malformed
+  header = input.varint()
+  claimed = Int(header / 2)
   if claimed > max_items { fail TooManyItems { claimed, max_items } }
-  Reader { body: plain.Reader { input, remaining: claimed } }
+
+  body: Body = if header % 2 == 1 {
+    :tree(tree.Reader.new(input, claimed))
+  } else {
+    :plain(plain.Reader { input, remaining: claimed })
+  }
+
+  Reader { body, remaining: claimed }
 }
 
-// How many items are still to come, counting repeats.
-pub fn Reader.remaining(self) -> Count { @body.remaining }
+pub Reader is Iterator {
+  // Returns the next different item with its count, or none after the last. Damage may only be
+  // found after some items have been returned. Once a call has failed, all the later ones do too.
+  fn next(edit self) -> OwnedEntry? fails Damaged {
+    found = @body.next() catch damage {
+      @body = :failed(damage)
+      fail damage
+    }
 
-// Returns the next different item with its count, or none after the last.
-pub fn Reader.next(edit self) -> OwnedEntry? fails Damaged { @body.next() }
+    if found is some(entry) { @remaining -= entry.count }
+    found
+  }
+}
+
+fn Body.next(edit self) -> OwnedEntry? fails Damaged {
+  match edit self {
+    :plain(reader) => reader.next()
+    :tree(reader) => reader.next()
+    :failed(damage) => fail damage
+  }
+}

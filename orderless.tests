@@ -1,10 +1,11 @@
 import random
+import ./codec/samples { Piece }
 
 const no_limit = Int.max_value()
 
 test "the plain form, worked by hand" {
   expect encode([]) == [0]
-  expect encode(["b", "", "ab"]) == [3, 0, 2, 'a', 'b', 1, 'b']
+  expect encode(["b", "", "ab"]) == [6, 0, 2, 'a', 'b', 1, 'b']
 }
 
 test "decoding gives the items in sorted order" (items: List<List<u8>>) {
@@ -25,9 +26,9 @@ test "counts stand for repeats" {
 test "a reader gives each item once, with its count" {
   packed = encode(["b", "a", "b"])
   var reader = Reader.new(packed, 3)
-  expect reader.remaining() == 3
+  expect reader.remaining == 3
   expect reader.next() == OwnedEntry { item: "a", count: 1 }
-  expect reader.remaining() == 2
+  expect reader.remaining == 2
   expect reader.next() == OwnedEntry { item: "b", count: 2 }
   expect reader.next() is none
   expect reader.next() is none
@@ -42,8 +43,74 @@ test "the limits count repeats, and allow exactly what they say" {
 
 test "a damaged plain form is refused" {
   expect decode([], no_limit) fails :truncated
-  expect decode([2, 1, 'a', 2, 'b'], no_limit) fails :truncated
-  expect decode([2, 1, 'b', 1, 'a'], no_limit) fails :malformed
-  expect decode([1, 1, 'a', 0], no_limit) fails :trailing_bytes
+  expect decode([4, 1, 'a', 2, 'b'], no_limit) fails :truncated
+  expect decode([4, 1, 'b', 1, 'a'], no_limit) fails :malformed
+  expect decode([2, 1, 'a', 0], no_limit) fails :trailing_bytes
   expect decode([u8(0xff); 11], no_limit) fails :malformed
+}
+
+test "a reader that has failed goes on failing" {
+  var reader = Reader.new([6, 1, 'b', 1, 'a', 1, 'c'], 3)
+  expect reader.next() fails :malformed
+  expect reader.next() fails :malformed
+}
+
+test "bags with many repeats and prefixes come back" (words: List<List<Piece>>) {
+  items = words.map(word => samples.item(word))
+  expect decode(encode(items), items.size) == items.sorted()
+}
+
+fn is_tree(packed: [u8]) -> Bool { packed[0] % 2 == 1 }
+
+test "the tree is used just when it's smaller than the plain form" {
+  var trees = 0
+  for count in 0..20 {
+    packed = encode(samples.random_items(count, 16))
+    plain_size = 1 + 17 * count
+    expect if is_tree(packed) { packed.size < plain_size } else { packed.size == plain_size }
+    trees += Int(is_tree(packed))
+  }
+
+  expect trees >= 16
+}
+
+test "a huge count takes a few bytes, and isn't unpacked beyond the limits" {
+  packed = encode_counts([Entry { item: "abc", count: no_limit }])
+  expect packed.size < 32
+  expect Reader.new(packed, no_limit).list() == [OwnedEntry { item: "abc", count: no_limit }]
+  expect decode(packed, 1000) fails TooManyItems { claimed: no_limit, max_items: 1000 }
+  expect decode(packed, no_limit, max_bytes: 1000) fails TooManyBytes { max_bytes: 1000 }
+}
+
+// The items' own bytes, less the log2(n!) bits that their order holds.
+fn size_without_order(items: [List<u8>]) -> F64 {
+  var size = 0.0
+  for i, item in items { size += F64(item.size) - F64(i + 1).log2() / 8.0 }
+  size
+}
+
+test "random identifiers pay nothing for their order" {
+  items = samples.random_items(each(10, 100, 1000, 20_000), each(8, 32))
+  packed = encode(items)
+  expect F64(packed.size) <= size_without_order(items) + 10.0
+  expect decode(packed, items.size) == items.sorted()
+}
+
+test "items that aren't random don't pay for their order either" {
+  (prefix, stride) = each(("", 1), ("user:", 1), ("user:", 7919))
+  items = List.filled_by(3000, i => concat([prefix, (i * stride).zero_pad(8)]))
+  packed = encode(items)
+  expect F64(packed.size) <= size_without_order(items)
+  expect decode(packed, items.size) == items
+}
+
+test "a mix of two lengths costs about a bit an item" {
+  items = samples.random_items(1000, 16) + samples.random_items(1000, 20)
+  expect F64(encode(items).size) <= size_without_order(items) + 2000.0 / 8.0 + 15.0
+}
+
+test "one odd length or repeat doesn't make every item pay" {
+  items = samples.random_items(5000, 16)
+  odd = each([], List.filled(40, u8(9)), items[2500])
+  expect encode(items + [odd]).size <= encode(items).size + odd.size + 10
 }

@@ -3,6 +3,17 @@
 import ./bag { Bag, Count, OwnedEntry }
 import ./wire { Damaged, Input }
 
+// Says whether the form would take at most `budget` bytes, without writing what may be far more.
+pub fn fits(bag: Bag, budget: Size) -> Bool {
+  var size = i128(0)
+  for entry in bag.entries {
+    size += i128(entry.count) * (wire.varint_size(u64(entry.item.size)) + entry.item.size)
+    if size > budget { return false }
+  }
+
+  true
+}
+
 pub fn write(edit out: List<u8>, bag: Bag) {
   for entry in bag.entries {
     for _ in 0..entry.count { wire.put_length_prefixed(edit out, entry.item) }
