@@ -1,0 +1,21 @@
+// Packs a batch of random identifiers and a bag of words, and reads each back.
+
+import orderless
+
+fn main() {
+  ids = List.filled_by(10_000, _ => Random.bytes(8))
+  packed_ids = orderless.encode(ids)
+  restored = orderless.decode(packed_ids, max_items: 10_000)
+  Console.print("{restored.size} ids: {8 * ids.size} bytes end to end, {packed_ids.size} packed")
+
+  // Entries borrow their items, so the words aren't copied.
+  words = "to be or not to be".words().map(word => orderless.Entry { item: word })
+  packed_words = orderless.encode_counts(words)
+  for entry in orderless.Reader.new(packed_words, max_items: 100) {
+    Console.print("{entry.count} x {entry.item.utf8_lossy()}")
+  }
+
+  _ = orderless.decode(packed_ids, max_items: 100) catch refusal {
+    Console.print("refused: {refusal}")
+  }
+}
