@@ -1,3 +1,4 @@
+import codec
 import random
 import ./codec/samples { Piece }
 
@@ -113,4 +114,10 @@ test "one odd length or repeat doesn't make every item pay" {
   items = samples.random_items(5000, 16)
   odd = each([], List.filled(40, u8(9)), items[2500])
   expect encode(items + [odd]).size <= encode(items).size + odd.size + 10
+}
+
+// These bytes must never change, since someone may have stored them.
+test "a tree's exact bytes" {
+  items: List<List<u8>> = ["tea", "ten", "to", "tea", "", "t", "inn", "in", "tea"]
+  expect codec.hex(encode(items)) == "1310c38db800bdaed041370364b3863e188f6e"
 }

@@ -38,3 +38,11 @@ test "a flag still codes either answer after its weights have been halved" {
   var decoder = Decoder.new(bytes), reader = Flag.new()
   expect answers.all(answer => reader.read(edit decoder) == answer)
 }
+
+test "a flag's weights are halved just when the format says" {
+  var flag = Flag { no: 65_533, yes: 9 }
+  flag.learn(false)
+  expect flag == Flag { no: 65_535, yes: 9 }
+  flag.learn(true)
+  expect flag == Flag { no: 32_768, yes: 7 }
+}
