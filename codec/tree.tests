@@ -66,3 +66,36 @@ test "a very deep tree doesn't use up the stack" {
 test "the largest count comes back" {
   expect_round_trip([Entry { item: "a", count: Int.max_value() - 1 }, Entry { item: "b" }])
 }
+
+// Writes a summary and some splits, which no real bag need have.
+fn forged(summary: Summary, splits: [(Size, Size)]) -> List<u8> {
+  var encoder = Encoder.new(), model = Splits.new(), out = List<u8>()
+  summary.write(edit encoder, summary.distinct + summary.repeats)
+  for (size, left) in splits { model.write(edit encoder, size, left) }
+  wire.put_length_prefixed(edit out, encoder.finish())
+  out
+}
+
+test "a few bytes can't claim to tell trillions of items apart" {
+  bytes = forged(Summary { distinct: 1 << 50, repeats: 0, shortest: 8, longest: 8 }, [])
+  expect Reader.new(Input { rest: bytes }, 1 << 50) fails :malformed
+}
+
+test "a tree of no items is refused" {
+  expect Reader.new(Input { rest: [1, 0] }, 0) fails :malformed
+}
+
+test "two items that never divide are refused" {
+  never_dividing = List<(Size, Size)>.filled(40, (2, 2))
+  bytes = forged(Summary { distinct: 2, repeats: 0, shortest: 1, longest: 1 }, never_dividing)
+  var reader = Reader.new(Input { rest: bytes }, 2)
+  expect reader.next() == OwnedEntry { item: [0], count: 1 }
+  expect reader.next() fails :malformed
+}
+
+test "coded bytes that are left over are refused" {
+  bytes = forged(Summary { distinct: 1, repeats: 0, shortest: 0, longest: 0 }, [(32, 0)])
+  var reader = Reader.new(Input { rest: bytes }, 1)
+  expect reader.next() == OwnedEntry { item: [], count: 1 }
+  expect reader.next() fails :malformed
+}

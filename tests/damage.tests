@@ -1,0 +1,69 @@
+// Bytes that were cut, extended, changed or made up.
+
+import leb128
+import orderless { OwnedEntry, Reader }
+import ../codec/samples { Piece }
+
+const no_limit = Int.max_value()
+
+// This is a tree with splits of every kind, repeats, prefixes and tails.
+fn sample() -> List<u8> {
+  keys = List.filled_by(60, i => concat(["k{i * i % 97}"]))
+  orderless.encode(samples.random_items(50, 3) + keys + [[]])
+}
+
+// Returns the entries that were read, and whether the reader then failed.
+fn read_until_failure(packed: [u8]) -> (List<OwnedEntry>, Bool) {
+  var entries = List<OwnedEntry>()
+  {
+    for entry in Reader.new(packed, no_limit) { entries.push(entry) }
+  } catch orderless.Damaged(_) {
+    return (entries, true)
+  }
+
+  (entries, false)
+}
+
+fn expect_refusal_or_sorted_bag(packed: [u8]) {
+  (entries, has_failed) = read_until_failure(packed)
+  for i in 1..entries.size { expect entries[i - 1].item < entries[i].item }
+  expect entries.all(entry => entry.count > 0)
+  if not has_failed {
+    expect entries.sum(entry => entry.count) == Reader.new(packed, no_limit).remaining
+  }
+}
+
+test "bytes that are cut short give only true entries, and are then refused" {
+  packed = each(sample(), orderless.encode(["a", "b", "b", "c"]))
+  whole = Reader.new(packed, no_limit).list()
+  for size in 0..packed.size {
+    (entries, _) = read_until_failure(packed[..size])
+    expect entries == whole[..entries.size]
+    expect orderless.decode(packed[..size], no_limit) fails :truncated
+  }
+}
+
+test "an extra byte is refused" (words: List<List<Piece>>, extra: u8) {
+  packed = orderless.encode(words.map(word => samples.item(word)))
+  expect orderless.decode(packed + [extra], no_limit) fails :trailing_bytes
+}
+
+test "any flipped bit is refused, or gives a sorted bag" {
+  packed = sample()
+  for bit in 0..8 * packed.size {
+    var damaged = copy packed
+    damaged[bit / 8] ^= u8(1) << (bit % 8)
+    expect_refusal_or_sorted_bag(damaged)
+  }
+}
+
+test "a made-up tree is refused, or gives a sorted bag" (
+  header: u64,
+  coded: List<u8>,
+  tails: List<u8>,
+) {
+  var packed = List<u8>()
+  leb128.put(edit packed, header | 1)
+  leb128.put(edit packed, u64(coded.size))
+  expect_refusal_or_sorted_bag(packed + coded + tails)
+}
