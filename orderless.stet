@@ -56,13 +56,14 @@ pub fn encode_counts(take entries: List<Entry>) -> List<u8> fails CountOverflow 
 
 // The packed bytes begin with a varint, which is twice the count of items, plus 1 for a tree.
 fn encode_bag(items: Bag) -> List<u8> {
+  claim result.size <= leb128.encoding(2 * items.total).size + bag.listed_size(items.entries)
+
   header = 2 * u64(items.total)
   var out = List<u8>()
   if items.total > 0 {
     leb128.put(edit out, header + 1)
-    header_size = out.size
     tree.write(edit out, items)
-    if not plain.fits(items, out.size - header_size) { return out }
+    if not plain.fits(items, out.size - wire.varint_size(header)) { return out }
     out.clear()
   }
 
@@ -80,17 +81,39 @@ pub fn decode(
   max_items: Count,
   max_bytes: Size = system.default_decode_limit,
 ) -> List<List<u8>> fails TooManyItems | TooManyBytes | Damaged {
+  claim if succeeds { result.size <= max_items }
+  claim if succeeds { result.sum(item => item.size) <= max_bytes }
+
   var items = List<List<u8>>(), room = max_bytes
-  for entry in Reader.new(packed, max_items) {
+  var reader = Reader.new(packed, max_items)
+  while reader.next() is some(entry) {
+    invariant items.size + reader.remaining <= max_items
+    invariant items.sum(item => item.size) + room == max_bytes
+
     size = i128(entry.count) * entry.item.size
     if size > room { fail TooManyBytes { max_bytes } }
     room -= Int(size)
-
-    for _ in 1..entry.count { items.push(entry.item) }
-    items.push(entry.item)
+    push_copies(edit items, entry)
   }
 
   items
+}
+
+fn push_copies(edit items: List<List<u8>>, take entry: OwnedEntry) {
+  require entry.count > 0
+
+  claim items.size == old items.size + old entry.count
+  claim items.sum(item => item.size)
+    == (old items).sum(item => item.size) + old entry.count * old entry.item.size
+
+  for pushed in 0..entry.count - 1 {
+    invariant items.sum(item => item.size)
+      == (old items).sum(item => item.size) + pushed * entry.item.size
+
+    items.push(entry.item)
+  }
+
+  items.push(take entry.item)  // The last one needs no copy.
 }
 
 // Streams the items back in sorted order, and holds only one at a time.
@@ -105,8 +128,17 @@ pub type Reader {
 
 type Body = plain(plain.Reader) | tree(tree.Reader) | failed(Damaged)
 
+spec fn claimed_count(packed: [u8]) -> Int? {
+  if leb128.end(packed, 0) > 0 { Int(leb128.first(packed)) / 2 } else { none }
+}
+
 // Refuses bytes that claim more than `max_items` items, counting repeats.
 pub fn Reader.new(packed: [u8], max_items: Count) -> Reader fails TooManyItems | Damaged {
+  claim (fails TooManyItems) == (claimed_count(packed) is some(count) and count > max_items)
+  claim if succeeds {
+    result.remaining == claimed_count(packed) and result.remaining <= max_items
+  }
+
   var input = Input { rest: packed }
   header = input.varint()
   claimed = Int(header / 2)
@@ -125,6 +157,10 @@ pub Reader is Iterator {
   // Returns the next different item with its count, or none after the last. Damage may only be
   // found after some items have been returned. Once a call has failed, all the later ones do too.
   fn next(edit self) -> OwnedEntry? fails Damaged {
+    claim if succeeds and result is some(entry) {
+      entry.count > 0 and @remaining == old @remaining - entry.count
+    }
+
     found = @body.next() catch damage {
       @body = :failed(damage)
       fail damage

@@ -1,5 +1,7 @@
 // Gives each bag of items a single description, which is all that the encoders see of it.
 
+import leb128
+
 pub type Count = Int where it >= 0
 
 // An item, and how many times it's in the bag.
@@ -23,8 +25,18 @@ pub spec fn count_of(entries: [Entry], item: [u8]) -> Int {
   entries.sum(entry => if entry.item == item { entry.count } else { 0 })
 }
 
+pub spec fn prefixed_size(item: [u8]) -> Int { leb128.encoding(item.size).size + item.size }
+
+// The bytes that it takes to list every copy of every item after its length.
+pub spec fn listed_size(entries: [Entry]) -> Int {
+  entries.sum(entry => entry.count * prefixed_size(entry.item))
+}
+
 // Sorts the entries, merges those of the same item, and drops those whose count is 0.
 pub fn Bag.of(take given: List<Entry>) -> Bag fails CountOverflow {
+  claim fails == ((old given).sum(entry => entry.count) > Int.max_value())
+  claim if succeeds { result.total == (old given).sum(entry => entry.count) }
+  claim if succeeds { listed_size(result.entries) == listed_size(old given) }
   claim if succeeds {
     every item: [u8] { count_of(result.entries, item) == count_of(old given, item) }
   }
@@ -37,6 +49,8 @@ pub fn Bag.of(take given: List<Entry>) -> Bag fails CountOverflow {
     invariant every i in 1..entries.size { entries[i - 1].item < entries[i].item }
     invariant every kept in entries { kept.count > 0 }
     invariant total == entries.sum(kept => kept.count)
+    invariant total == given[..at].sum(each => each.count)
+    invariant listed_size(entries) == listed_size(given[..at])
     invariant if entries.size > 0 {
       every i in at..given.size { entries[entries.size - 1].item <= given[i].item }
     }

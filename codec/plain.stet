@@ -1,12 +1,16 @@
 // The plain form: each item after its length, in sorted order, with repeats written out.
 
-import ./bag { Bag, Count, OwnedEntry }
+import ./bag { Bag, Count, OwnedEntry, listed_size, prefixed_size }
 import ./wire { Damaged, Input }
 
 // Says whether the form would take at most `budget` bytes, without writing what may be far more.
 pub fn fits(bag: Bag, budget: Size) -> Bool {
+  claim result == (listed_size(bag.entries) <= budget)
+
   var size = i128(0)
-  for entry in bag.entries {
+  for at, entry in bag.entries {
+    invariant size == listed_size(bag.entries[..at]) and size <= budget
+
     size += i128(entry.count) * (wire.varint_size(u64(entry.item.size)) + entry.item.size)
     if size > budget { return false }
   }
@@ -15,8 +19,17 @@ pub fn fits(bag: Bag, budget: Size) -> Bool {
 }
 
 pub fn write(edit out: List<u8>, bag: Bag) {
-  for entry in bag.entries {
-    for _ in 0..entry.count { wire.put_length_prefixed(edit out, entry.item) }
+  claim out.size == old out.size + listed_size(bag.entries)
+
+  for at, entry in bag.entries {
+    invariant out.size == old out.size + listed_size(bag.entries[..at])
+
+    spec start = out.size
+    for written in 0..entry.count {
+      invariant out.size == start + written * prefixed_size(entry.item)
+
+      wire.put_length_prefixed(edit out, entry.item)
+    }
   }
 }
 

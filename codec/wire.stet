@@ -21,6 +21,8 @@ pub fn varint_size(number: u64) -> Size {
 }
 
 pub fn put_length_prefixed(edit out: List<u8>, bytes: [u8]) {
+  claim out == old out + leb128.encoding(bytes.size) + bytes
+
   leb128.put(edit out, u64(bytes.size))
   out.extend(bytes)
 }
