@@ -81,6 +81,7 @@ pub fn decode(
   max_items: Count,
   max_bytes: Size = system.default_decode_limit,
 ) -> List<List<u8>> fails TooManyItems | TooManyBytes | Damaged {
+  claim never panics
   claim if succeeds { result.size <= max_items }
   claim if succeeds { result.sum(item => item.size) <= max_bytes }
 
@@ -125,6 +126,8 @@ pub type Reader {
   // How many items are still to come, counting repeats.
   pub readonly remaining: Count,
 }
+  claim if @body is :plain(reader) { @remaining == reader.remaining }
+  claim if @body is :tree(reader) { @remaining == reader.remaining() }
 
 type Body = plain(plain.Reader) | tree(tree.Reader) | failed(Damaged)
 
@@ -134,6 +137,7 @@ spec fn claimed_count(packed: [u8]) -> Int? {
 
 // Refuses bytes that claim more than `max_items` items, counting repeats.
 pub fn Reader.new(packed: [u8], max_items: Count) -> Reader fails TooManyItems | Damaged {
+  claim never panics
   claim (fails TooManyItems) == (claimed_count(packed) is some(count) and count > max_items)
   claim if succeeds {
     result.remaining == claimed_count(packed) and result.remaining <= max_items
@@ -157,6 +161,7 @@ pub Reader is Iterator {
   // Returns the next different item with its count, or none after the last. Damage may only be
   // found after some items have been returned. Once a call has failed, all the later ones do too.
   fn next(edit self) -> OwnedEntry? fails Damaged {
+    claim never panics
     claim if succeeds and result is some(entry) {
       entry.count > 0 and @remaining == old @remaining - entry.count
     }
@@ -172,6 +177,8 @@ pub Reader is Iterator {
 }
 
 fn Body.next(edit self) -> OwnedEntry? fails Damaged {
+  proved require if self is :tree(reader) { reader.remaining() <= Int.max_value() }
+
   match edit self {
     :plain(reader) => reader.next()
     :tree(reader) => reader.next()

@@ -42,6 +42,7 @@ pub fn Splits.write(edit self, edit encoder: Encoder, size: Size, left: Size) {
 
 // Returns how many of `size` items go left.
 pub fn Splits.read(edit self, edit decoder: Decoder, size: Size) -> Size fails Damaged {
+  claim never panics
   claim if succeeds { result <= size }
 
   if size <= max_exact_size { return exact_odds[size].read(edit decoder) }
@@ -66,6 +67,7 @@ fn least_usual_minority(size: Size) -> Size {
 
 // The odds of the symbols 0, 1, 2 and so on.
 type Odds { weights: List<Total>, total: Total }
+  claim @total == @weights.sum()
 
 fn Odds.of(take weights: List<Total>) -> Odds {
   total = weights.sum()
@@ -77,9 +79,13 @@ inline fn Odds.write(self, edit encoder: Encoder, symbol: Size) {
 }
 
 inline fn Odds.read(self, edit decoder: Decoder) -> Size fails Damaged {
+  claim if succeeds { result < @weights.size }
+
   point = decoder.peek(@total)
   var symbol = 0, start = 0
   while start + @weights[symbol] <= point {
+    invariant symbol < @weights.size and start == @weights[..symbol].sum() and start <= point
+
     start += @weights[symbol]
     symbol += 1
   }
@@ -89,6 +95,9 @@ inline fn Odds.read(self, edit decoder: Decoder) -> Size fails Damaged {
 }
 
 fn pascals_triangle() -> List<Odds> {
+  claim result.size == max_exact_size + 1
+  claim every size, odds in result { odds.weights.size == size + 1 }
+
   var rows: List<Odds> = [Odds.of([1])]
   for size in 1..=max_exact_size {
     above = rows[size - 1].weights
@@ -103,10 +112,16 @@ fn pascals_triangle() -> List<Odds> {
 fn near_even_odds(size: Size) -> Odds {
   require size > max_exact_size
 
+  claim never panics
+  claim result.weights.size <= size / 2
+
   symbols = size / 2 - least_usual_minority(size) + 1
   var weights = List<Total>(), weight = max_total / symbols
   weights.reserve(symbols)
   for symbol in 0..symbols {
+    invariant 1 <= weight <= max_total / symbols
+    invariant symbol <= weights.sum() <= symbol * (max_total / symbols)
+
     minority = size / 2 - symbol
 
     // An uneven split stands for its mirror image too, and an even one has none.

@@ -16,7 +16,8 @@ import ./splits { Splits }
 import ./wire { Damaged, Input }
 
 // The items that share their first `depth` bits. None of them is shorter than `min_length` bytes.
-type Branch { size: Size, depth: Count, last_bit: Bool, min_length: Size }
+type Branch { size: Size, depth: Count, last_bit: Bool, min_length: Count }
+  where size > 0 and min_length <= Size.largest() + 1 and depth <= 8 * min_length
 
 fn Branch.can_end_an_item(self) -> Bool { @depth == 8 * @min_length }
 
@@ -37,6 +38,8 @@ type Walk {
   lengths: Number,
   repeats: Number,
 }
+
+spec fn Walk.remaining(self) -> Int { @pending.sum(branch => branch.size) + @repeats_left }
 
 fn Walk.new(summary: Summary) -> Walk {
   Walk {
@@ -173,7 +176,12 @@ fn bit_at(item: [u8], depth: Count) -> Bool { (item[depth / 8] & (u8(0x80) >> (d
 // `item` holds the latest item, whose first bits the next one shares.
 pub type Reader { walk: Walk, decoder: Decoder, tails: Input, item: List<u8> }
 
+pub spec fn Reader.remaining(self) -> Int { @walk.remaining() }
+
 pub fn Reader.new(take input: Input, total: Count) -> Reader fails Damaged {
+  claim never panics
+  claim if succeeds { result.remaining() == total }
+
   coded = input.length_prefixed()
   var decoder = Decoder.new(coded)
   summary = Summary.read(edit decoder, total, coded.size)
@@ -181,6 +189,17 @@ pub fn Reader.new(take input: Input, total: Count) -> Reader fails Damaged {
 }
 
 pub fn Reader.next(edit self) -> OwnedEntry? fails Damaged {
+  proved require @remaining() <= Int.max_value()
+
+  claim never panics
+  claim if succeeds {
+    if result is some(entry) {
+      entry.count > 0 and 0 <= @remaining() and @remaining() == (old self).remaining() - entry.count
+    } else {
+      @remaining() == (old self).remaining()
+    }
+  }
+
   if @walk.pending.is_empty() {
     if not @decoder.is_at_end() { fail :malformed }
     @tails.expect_end()
@@ -194,7 +213,14 @@ pub fn Reader.next(edit self) -> OwnedEntry? fails Damaged {
 }
 
 fn Reader.read_item(edit self) fails Damaged {
+  require not @walk.pending.is_empty()
+
+  claim never panics
+  claim if succeeds { @remaining() == (old self).remaining() - 1 }
+
   while @walk.pending.pop() is some(branch) {
+    invariant not @walk.pending.is_empty() and @remaining() == (old self).remaining()
+
     if branch.min_length > @walk.longest { fail :malformed }
     @enter(branch)
     if branch.size == 1 {
@@ -215,12 +241,14 @@ fn Reader.read_item(edit self) fails Damaged {
 
 // Makes `item` the bits that lead to the branch, padded with zeros to a whole byte.
 inline fn Reader.enter(edit self, branch: Branch) {
-  if branch.depth == 0 { return }
-  at = (branch.depth - 1) / 8
-  shift = branch.bits_left_in_byte()
-  @item.truncate(at + 1)
-  @item.grow_to(at + 1, 0)
-  @item[at] = (((@item[at] >> shift) & 0xfe) | u8(Int(branch.last_bit))) << shift
+  size = branch.depth.ceil_div(8)
+  @item.truncate(size)
+  @item.grow_to(size, 0)
+  if size == 0 { return }
+
+  last_bit = u8(1) << branch.bits_left_in_byte()
+  earlier_bits = @item[size - 1] & ~(last_bit | (last_bit - 1))
+  @item[size - 1] = if branch.last_bit { earlier_bits | last_bit } else { earlier_bits }
 }
 
 fn Reader.read_lone_item(edit self, branch: Branch) fails Damaged {
