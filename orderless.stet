@@ -82,13 +82,19 @@ pub fn decode(
   max_bytes: Size = system.default_decode_limit,
 ) -> List<List<u8>> fails TooManyItems | TooManyBytes | Damaged {
   claim never panics
-  claim if succeeds { result.size <= max_items }
+  claim terminates
+  claim (fails TooManyItems) == (claimed_count(packed) is some(count) and count > max_items)
+  claim if succeeds {
+    result.size == claimed_count(packed) and result.size <= max_items
+  }
+
   claim if succeeds { result.sum(item => item.size) <= max_bytes }
 
   var items = List<List<u8>>(), room = max_bytes
   var reader = Reader.new(packed, max_items)
   while reader.next() is some(entry) {
-    invariant items.size + reader.remaining <= max_items
+    decreases reader.remaining
+    invariant items.size + reader.remaining == claimed_count(packed)
     invariant items.sum(item => item.size) + room == max_bytes
 
     size = i128(entry.count) * entry.item.size
@@ -127,7 +133,7 @@ pub type Reader {
   pub readonly remaining: Count,
 }
   claim if @body is :plain(reader) { @remaining == reader.remaining }
-  claim if @body is :tree(reader) { @remaining == reader.remaining() }
+  claim if @body is :tree(reader) { @remaining == reader.remaining() and reader.is_consistent() }
 
 type Body = plain(plain.Reader) | tree(tree.Reader) | failed(Damaged)
 
@@ -162,6 +168,8 @@ pub Reader is Iterator {
   // found after some items have been returned. Once a call has failed, all the later ones do too.
   fn next(edit self) -> OwnedEntry? fails Damaged {
     claim never panics
+    claim terminates
+    claim if succeeds and result is none { old @remaining == 0 and @remaining == 0 }
     claim if succeeds and result is some(entry) {
       entry.count > 0 and @remaining == old @remaining - entry.count
     }

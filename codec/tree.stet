@@ -41,6 +41,12 @@ type Walk {
 
 spec fn Walk.remaining(self) -> Int { @pending.sum(branch => branch.size) + @repeats_left }
 
+// How many more splits and ends the next branch can have before it passes the longest length.
+spec fn Walk.steps_to_longest(self) -> Int {
+  branch = @pending.last() else return 0
+  max(9 * (@longest + 1) - branch.depth - branch.min_length, 0)
+}
+
 fn Walk.new(summary: Summary) -> Walk {
   Walk {
     longest: summary.longest,
@@ -178,9 +184,14 @@ pub type Reader { walk: Walk, decoder: Decoder, tails: Input, item: List<u8> }
 
 pub spec fn Reader.remaining(self) -> Int { @walk.remaining() }
 
+// Whether there's an item left for any repeats that are left.
+pub spec fn Reader.is_consistent(self) -> Bool {
+  @walk.repeats_left == 0 or not @walk.pending.is_empty()
+}
+
 pub fn Reader.new(take input: Input, total: Count) -> Reader fails Damaged {
   claim never panics
-  claim if succeeds { result.remaining() == total }
+  claim if succeeds { result.remaining() == total and result.is_consistent() }
 
   coded = input.length_prefixed()
   var decoder = Decoder.new(coded)
@@ -192,6 +203,10 @@ pub fn Reader.next(edit self) -> OwnedEntry? fails Damaged {
   proved require @remaining() <= Int.max_value()
 
   claim never panics
+  claim if succeeds and (old self).is_consistent() {
+    @is_consistent() and (result is none) == ((old self).remaining() == 0)
+  }
+
   claim if succeeds {
     if result is some(entry) {
       entry.count > 0 and 0 <= @remaining() and @remaining() == (old self).remaining() - entry.count
@@ -219,6 +234,7 @@ fn Reader.read_item(edit self) fails Damaged {
   claim if succeeds { @remaining() == (old self).remaining() - 1 }
 
   while @walk.pending.pop() is some(branch) {
+    decreases @walk.steps_to_longest()
     invariant not @walk.pending.is_empty() and @remaining() == (old self).remaining()
 
     if branch.min_length > @walk.longest { fail :malformed }
