@@ -87,24 +87,10 @@ proof fn same_counts_same_entries(a: [Entry], b: [Entry]) {
 
   claim identical(a, b)
 
-  if a.size > 0 {
-    count_up_to_first(a, a[0].item)
-    count_up_to_first(b, a[0].item)
-  }
-
-  if b.size > 0 {
-    count_up_to_first(a, b[0].item)
-    count_up_to_first(b, b[0].item)
-  }
-
-  if a.size > 0 and b.size > 0 {
-    prove identical(a[0], b[0])
-    prove every item: [u8] { count_of(a[1..], item) == count_of(b[1..], item) } by {
-      prove count_of(a, item) == count_of(b, item)
-    }
-
-    same_counts_same_entries(a[1..], b[1..])
-  }
+  // Each list's first item is in the other too, so neither can come before the other's first.
+  if a.size > 0 { count_up_to_first(b, a[0].item) }
+  if b.size > 0 { count_up_to_first(a, b[0].item) }
+  if a.size > 0 and b.size > 0 { same_counts_same_entries(a[1..], b[1..]) }
 }
 
 proof fn count_up_to_first(entries: [Entry], item: [u8]) {

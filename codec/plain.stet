@@ -21,9 +21,7 @@ pub fn fits(bag: Bag, budget: Size) -> Bool {
 pub fn write(edit out: List<u8>, bag: Bag) {
   claim out.size == old out.size + listed_size(bag.entries)
 
-  for at, entry in bag.entries {
-    invariant out.size == old out.size + listed_size(bag.entries[..at])
-
+  for entry in bag.entries {
     spec start = out.size
     for written in 0..entry.count {
       invariant out.size == start + written * prefixed_size(entry.item)
