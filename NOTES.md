@@ -13,3 +13,10 @@
 4. I don't pay for an order, and never get more bytes than the plain sorted form takes.
 5. Bytes that claim more items than my limit are refused before any item is unpacked.
 6. No bytes, however damaged, crash or hang the program that reads them.
+
+## Other rules
+- If the two forms are the same size, the plain one is used.
+- An entry whose count is 0 is left out, as if it hadn't been given.
+- A reader accepts some bytes that the writer wouldn't produce, such as a plain form where a tree is smaller. So only compare bags by bytes that came from `encode` or `encode_counts`.
+- From bytes that were cut short, a Reader returns only true entries before it fails.
+- A Reader that has failed gives the same failure from then on.

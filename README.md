@@ -1,2 +1,64 @@
 # orderless
-Packs sets and bags of byte strings without spending anything on their order.
+A Stet package that packs sets and bags of byte strings without spending anything on their order.
+
+Random identifiers won't compress, but a list of n of them spends log2(n!) bits on an order. This package sorts the items, and records only how many go left at each bit. That saves about 2.3 bytes an item on a million. Items may repeat and have any lengths. [FORMAT.md](FORMAT.md) gives the exact bytes.
+
+## Using it
+Add it with `stet add PATH/TO/THIS/FOLDER local/orderless`.
+
+```stet
+import local/orderless
+
+fn main() {
+  ids = List.filled_by(10_000, _ => Random.bytes(8))
+  packed = orderless.encode(ids)  // About 65,200 bytes, in place of 80,000.
+  sorted_ids = orderless.decode(packed, max_items: 10_000, max_bytes: 80_000)
+  Console.print("{sorted_ids.size} ids in {packed.size} bytes")
+
+  basket = orderless.encode_counts([
+    orderless.Entry { item: "pear", count: 500 },
+    orderless.Entry { item: "fig" },
+  ])
+
+  for entry in orderless.Reader.new(basket, max_items: 1000) {
+    Console.print("{entry.count} x {entry.item.utf8_lossy()}")  // 1 x fig, then 500 x pear
+  }
+}
+```
+
+| Call | What it does |
+|-|-|
+| `encode(items)` | Packs a list of byte strings. |
+| `encode_counts(entries)` | Packs borrowed items with their counts. It fails with `CountOverflow` if those add up to more than an Int holds. |
+| `decode(packed, max_items, max_bytes)` | Returns every item in sorted order, with its repeats. `max_bytes` is optional, and limits the sum of their lengths. |
+| `Reader.new(packed, max_items)` | Streams each different item once, with its count, in sorted order. Its `remaining` is how many are still to come, counting repeats. |
+
+Reading fails with `TooManyItems`, `TooManyBytes` or `Damaged`. `max_items` counts repeats. A few bytes can stand for many long items, so for untrusted input, pass `max_bytes` or use a Reader. There's no checksum, so a changed byte may decode as other items, and a Reader may return some items before it finds damage.
+
+examples/demo.stet is a program to start from. Build it with `stet build examples/demo.stet -o tmp/demo`.
+
+## Size and speed
+test/large_bags.stet measures these. The times are from one core, and encoding includes the sort.
+
+| A million items | Their own bytes | Packed | Encode | Decode |
+|-|-:|-:|-:|-:|
+| Random, 8 bytes each | 8,000,000 | 5,688,899 | 0.35 s | 0.1 s |
+| Random, 16 bytes each | 16,000,000 | 13,688,900 | 0.35 s | 0.1 s |
+| Random, 0 to 40 bytes each | 19,999,845 | 18,417,885 | 0.35 s | 0.2 s |
+| Random, 2 bytes each, so mostly repeats | 2,000,000 | 44,685 | 0.1 s | 0.02 s |
+| `user:0` to `user:999999` | 10,888,890 | 756,775 | 0.15 s | 0.05 s |
+
+The first two are within 11 bytes of their own size less log2(n!) bits. For just a few items, the plain sorted form is usually smaller, and is used in place of the tree.
+
+## What's proved
+- Any two encodings of the same items, in any order or however their counts are divided among entries, are identical.
+- An encoding is never larger than the plain sorted form: the header, and each item after its length.
+- `decode` and `Reader.new` fail with `TooManyItems` exactly when the header claims more than `max_items`.
+- If `decode` succeeds, it returns just as many items as the header claims, within both limits. A Reader's counts never add up to more than the claim, and it only returns none once they've reached it.
+- No bytes can make `decode` or a Reader panic or loop forever, short of running out of memory.
+
+## What's only tested
+- That decoding restores each item with its exact count, in sorted order, and that encoding never panics. These are tested on generated bags, on edge cases, and on a million items.
+- That the bytes follow FORMAT.md, against a slow encoder that shares no code with the package.
+- That the order's bits are really saved.
+- That bytes which are cut short or have more after them are refused, and that changed ones are refused or still give a sorted bag.
