@@ -1,68 +1,78 @@
 // A slow encoder that follows FORMAT.md, and shares no code with the package. A round trip would
 // still pass if the writer and the reader changed together, but bytes already packed would be lost.
 
-import orderless
+import orderless { Entry, OwnedEntry, Reader }
+import ../codec/range_coder { Encoder }
 import ../codec/samples { Piece }
+import ../codec/splits { Splits }
 
 type Model {
   low: List<u8> = [0, 0, 0, 0, 0, 0, 0],
   range: Int = 1 << 56,
   flags: Map<Text, List<Int>> = Map(),
   tails: List<u8> = [],
-  longest: Int,
-  unspent_repeats: Int,
-  items_left: Int,
+  counts: Map<List<u8>, Int> = Map(),
+  longest: Int = 0,
+  unspent_repeats: Int = 0,
+  items_left: Int = 0,
 }
 
-fn varint(n: Int) -> List<u8> {
+fn varint(n: i128) -> List<u8> {
   if n < 128 { [u8(n)] } else { [u8(n % 128 + 128)] + varint(n / 128) }
 }
 
-fn packed(items: [List<u8>]) -> List<u8> {
-  plain = varint(2 * items.size) + items.sorted().flat_map(item => varint(item.size) + item)
-  shortest = items.map(item => item.size).min() else return plain
-  longest = items.map(item => item.size).max() else return plain
+fn packed(counts: Map<List<u8>, Int>) -> List<u8> {
+  items = counts.keys()
+  total = counts.values().sum()
+  shortest = items.map(item => item.size).min() else return varint(0)
+  longest = items.map(item => item.size).max() else return varint(0)
 
-  distinct = Set.of(items).size
-  var model = Model { longest, unspent_repeats: items.size - distinct, items_left: distinct }
-  model.number("summary", items.size - distinct, 0, items.size - 1)
+  var model = Model { counts, longest, unspent_repeats: total - items.size, items_left: items.size }
+  model.number("summary", total - items.size, 0, total - 1)
   model.number("summary", shortest, 0, 1 << 56)
   model.number("summary", longest - shortest, 0, (1 << 56) - shortest)
   model.branch(items, 0, shortest)
-  model.add((1 << 48) - 1)
+  coded = model.finish()
+  tree = varint(2 * i128(total) + 1) + varint(coded.size) + coded + model.tails
 
-  coded = model.low[..model.low.size - 6]
-  tree = varint(2 * items.size + 1) + varint(coded.size) + coded + model.tails
-  if tree.size < plain.size { tree } else { plain }
+  var plain = varint(2 * i128(total))
+  for item in items.sorted() {
+    for _ in 0..counts[item] {
+      plain += varint(item.size) + item
+      if tree.size < plain.size { return tree }
+    }
+  }
+
+  plain
 }
 
 fn bit(item: [u8], depth: Int) -> Int { (item[depth / 8] >> (7 - depth % 8)) % 2 }
 
-// The items are unsorted, and include their repeats.
+// The items are all different, and unsorted.
 fn Model.branch(edit self, items: [List<u8>], depth: Int, minimum: Int) {
-  distinct = Set.of(items).size
-  if distinct == 1 {
+  if items.size == 1 {
     @number("length", items[0].size, minimum, @longest)
     var bits = 0
     for at in depth..depth.round_up(8) { bits = 2 * bits + bit(items[0], at) }
     @symbol(bits, List.filled(1 << (depth.round_up(8) - depth), 1))
     @tails.extend(items[0][depth.ceil_div(8)..])
-    @repeats(items.size - 1)
+    @repeats(items[0])
   } else if depth == 8 * minimum {
-    ended = items.count(item => item.size == minimum)
-    @flag("end {min(minimum, 63)}", ended > 0)
-    if ended > 0 { @repeats(ended - 1) }
+    ended = items.first_where(item => item.size == minimum)
+    @flag("end {min(minimum, 63)}", ended is not none)
+    if ended is some(item) { @repeats(item) }
     @branch(items.filter(item => item.size > minimum), depth, minimum + 1)
   } else {
     zeros = items.filter(item => bit(item, depth) == 0)
     ones = items.filter(item => bit(item, depth) == 1)
-    @split(distinct, Set.of(zeros).size)
+    @split(items.size, zeros.size)
     if zeros.size > 0 { @branch(zeros, depth + 1, minimum) }
     if ones.size > 0 { @branch(ones, depth + 1, minimum) }
   }
 }
 
-fn Model.repeats(edit self, repeats: Int) {
+fn Model.repeats(edit self, item: [u8]) {
+  repeats = @counts[item] - 1
   @items_left -= 1
   if @items_left > 0 { @number("repeats", repeats, 0, @unspent_repeats) }
   @unspent_repeats -= repeats
@@ -97,7 +107,7 @@ fn Model.split(edit self, n: Int, zeros: Int) {
 fn Model.number(edit self, name: Str, value: Int, low: Int, high: Int) {
   if low == high { return }
 
-  powers = List.filled_by(62, i => 1 << i)
+  powers = List.filled_by(63, i => 1 << i)
   candidates = powers + powers.reversed().map(power => high / power * power)
   threshold = candidates.first_where(n => low < n <= high) else panic("high is a candidate")
   if threshold < 1024 or powers.has(threshold) {
@@ -141,10 +151,26 @@ fn Model.add(edit self, amount: Int) {
   }
 }
 
+fn Model.finish(edit self) -> List<u8> {
+  @add((1 << 48) - 1)
+  @low[..@low.size - 6]
+}
+
 fn expect_agreement(items: [List<u8>]) {
-  expected = packed(items)
+  var counts = Map<List<u8>, Int>()
+  for item in items { counts.increment(item) }
+  expected = packed(counts)
   expect orderless.encode(items) == expected
   expect orderless.decode(expected, items.size) == items.sorted()
+}
+
+// Item i is i's digits, and occurs `counts[i]` times.
+fn expect_counts_agree(counts: [Int]) {
+  entries = List.filled_by(counts.size, i => OwnedEntry { item: concat(["{i}"]), count: counts[i] })
+  expected = packed(Map.of(entries, entry => (entry.item, entry.count)))
+  borrowed = entries.map(entry => Entry { item: entry.item, count: entry.count })
+  expect orderless.encode_counts(borrowed) == expected
+  expect Reader.new(expected, counts.sum()).list() == entries.sorted_by(entry => entry.item[..])
 }
 
 test "any items are packed as the format says" (items: List<List<u8>>) { expect_agreement(items) }
@@ -163,4 +189,51 @@ test "long items and large counts are packed as the format says" {
   chain = List.filled_by(10, i => List.filled(60 + i, u8(200)))
   expect_agreement(long + chain)
   expect_agreement(List.filled_by(6000, i => List.filled(1, u8(i % 4))))
+}
+
+test "counts of every width are packed as the format says" {
+  width = each(1..=60)
+  top = 1 << width
+  expect_counts_agree([top + 1, top, top - 1, top / 2 * 3, top / 3 * 4 + 1, 1])
+}
+
+test "the largest total is packed as the format says" {
+  most = Int.max_value()
+  expect_counts_agree(each([most - 1, 1], [1, most - 1], [most / 2 + 1, most / 2]))
+}
+
+// An Int has room for 128 of these.
+type LargeCount = Int where 1 <= it < 1 << 56
+type LargeCounts = List<LargeCount> where it.size <= 128
+
+test "any counts are packed as the format says" (counts: LargeCounts) {
+  expect_counts_agree(counts.map(count => Int(count)))
+}
+
+// No test can hold the items of the largest branches, so this codes just their splits.
+fn expect_splits_agree(size: Size, lefts: [Int]) {
+  var model = Model {}, splits = Splits.new(), encoder = Encoder.new()
+  for left in lefts {
+    model.split(size, left)
+    splits.write(edit encoder, size, left)
+  }
+
+  expect encoder.finish() == model.finish()
+}
+
+test "splits of up to billions of items are coded as the format says" {
+  size = (1 << each(6..=34)) + each(-1, 0)
+  usual = size / 2 - 2 * size.isqrt()
+  expect_splits_agree(size, [usual - 1, usual, size / 2, size - usual, size - usual + 1])
+}
+
+test "lopsided splits of any size are coded as the format says" {
+  size = (1 << each(6..=56)) - each(0, 1)
+  usual = size / 2 - 2 * size.isqrt()
+  expect_splits_agree(size, [0, 1, usual / 2, usual - 1, size - usual + 1, size])
+}
+
+test "a bag that's large enough to halve its flags is packed as the format says" {
+  set_time_limit(120s)
+  expect_agreement(samples.random_items(45_000, 3) + samples.random_items(5000, 2))
 }
