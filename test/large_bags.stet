@@ -1,42 +1,82 @@
-// Times several kinds of large bag, and exits with 1 unless each comes back as it went in.
+// Times several kinds of large bag, and exits with 1 unless each packs to the bytes that it always
+// has, and comes back as it went in.
+//
+// The sizes and hashes must never change, since someone may have stored such bytes. README.md gives
+// some of the sizes.
 
+import codec
 import orderless
 import random
+import sha256
 
 const count = 1_000_000
+
+// The size of a bag's packed bytes, and the start of their SHA-256.
+data Fingerprint { size: Size, hash: Text }
 
 fn main() -> u8 {
   var rng = random.new(1)
   shared_prefix = random_bytes(edit rng, 1_000_000)
-  came_back = [
-    measure("8-byte ids", List.filled_by(count, _ => random_bytes(edit rng, 8))),
-    measure("16-byte ids", List.filled_by(count, _ => random_bytes(edit rng, 16))),
-    measure("32-byte hashes", List.filled_by(count, _ => random_bytes(edit rng, 32))),
-    measure("0 to 40 bytes", List.filled_by(count, i => random_bytes(edit rng, i % 41))),
-    measure("2 bytes, repeated", List.filled_by(count, _ => random_bytes(edit rng, 2))),
-    measure("numbered keys", List.filled_by(count, i => concat(["user:{i}"]))),
-    measure("100 kB blobs", List.filled_by(1000, _ => random_bytes(edit rng, 100_000))),
-    measure("a shared 1 MB prefix", List.filled_by(100, i => shared_prefix + [u8(i)])),
+  passed = [
+    check("8-byte ids", List.filled_by(count, _ => random_bytes(edit rng, 8)), Fingerprint {
+      size: 5_688_899,
+      hash: "38699bffa4dac2d5",
+    }),
+    check("16-byte ids", List.filled_by(count, _ => random_bytes(edit rng, 16)), Fingerprint {
+      size: 13_688_900,
+      hash: "c8d172cb40d49f60",
+    }),
+    check("32-byte hashes", List.filled_by(count, _ => random_bytes(edit rng, 32)), Fingerprint {
+      size: 29_688_900,
+      hash: "40282198e0bf56f0",
+    }),
+    check("0 to 40 bytes", List.filled_by(count, i => random_bytes(edit rng, i % 41)), Fingerprint {
+      size: 18_417_885,
+      hash: "5c11b441fb969909",
+    }),
+    check("2 bytes, repeated", List.filled_by(count, _ => random_bytes(edit rng, 2)), Fingerprint {
+      size: 44_685,
+      hash: "968646b1c5cd6c85",
+    }),
+    check("numbered keys", List.filled_by(count, i => concat(["user:{i}"])), Fingerprint {
+      size: 756_775,
+      hash: "795e2252ca14bfcc",
+    }),
+    check("100 kB blobs", List.filled_by(1000, _ => random_bytes(edit rng, 100_000)), Fingerprint {
+      size: 99_998_943,
+      hash: "91a777cd52829361",
+    }),
+    check("a shared 1 MB prefix", List.filled_by(100, i => shared_prefix + [u8(i)]), Fingerprint {
+      size: 1_000_099,
+      hash: "02d98b450f5da98e",
+    }),
   ]
 
-  if came_back.has(false) { 1 } else { 0 }
+  if passed.has(false) { 1 } else { 0 }
 }
 
 fn random_bytes(edit rng: random.Rng, length: Size) -> List<u8> {
   List.filled_by(length, _ => u8(rng.below(256)))
 }
 
-// Prints a line of sizes and times, and returns whether the items came back.
-fn measure(name: Str, items: [List<u8>]) -> Bool {
+// Prints a line of sizes and times, and one for each thing that's wrong.
+fn check(name: Str, items: [List<u8>], expected: Fingerprint) -> Bool {
   started = Clock.monotonic()
   packed = orderless.encode(items)
   encoded = Clock.monotonic()
   restored = orderless.decode(packed, max_items: items.size)
   decoded = Clock.monotonic()
 
-  came_back = restored == items.sorted()
   sizes = "{items.sum(item => item.size).with_commas()} -> {packed.size.with_commas()} bytes"
   times = "encode {(encoded - started).ms()} ms, decode {(decoded - encoded).ms()} ms"
-  Console.print("{name}: {sizes}, {times}{if came_back { "" } else { ", WRONG ITEMS" }}")
-  came_back
+  Console.print("{name}: {sizes}, {times}")
+
+  found = Fingerprint { size: packed.size, hash: codec.hex(sha256.sha256(packed)[..8]) }
+  came_back = restored == items.sorted()
+  if found != expected {
+    Console.print("  WRONG BYTES: expected {expected}, found {found}")
+  }
+
+  if not came_back { Console.print("  WRONG ITEMS") }
+  found == expected and came_back
 }
