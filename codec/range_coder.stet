@@ -5,6 +5,8 @@
 // in. Both sides see that interval through a window of seven bytes, which slides along whenever the
 // interval is narrower than one step of the window's first byte.
 
+part interval
+
 import ./wire { Damaged }
 
 const window_bytes = 7
@@ -24,10 +26,23 @@ pub type BitCount = Int where 0 <= it <= 8
 type Range = Int where min_range <= it <= full_range
 
 pub type Encoder { out: List<u8>, low: Size, range: Range } where low < full_range
+  // The interval stays below 1, so a carry never runs off the front.
+  claim big_endian(@out) * full_range + @low + @range <= pow256(@out.size) * full_range
 
-pub fn Encoder.new() -> Encoder { Encoder { out: [], low: 0, range: full_range } }
+pub spec fn Encoder.interval(self) -> Interval {
+  Interval { low: big_endian(@out) * full_range + @low, range: @range, size: @out.size }
+}
+
+pub fn Encoder.new() -> Encoder {
+  claim result.interval() == Interval.whole()
+
+  Encoder { out: [], low: 0, range: full_range }
+}
 
 pub inline fn Encoder.put(edit self, share: Share) {
+  claim never panics
+  claim @interval() == (old self).interval().after(share)
+
   step = @range / share.total
   @narrow(step * share.start, step * share.size)
 }
@@ -39,18 +54,32 @@ pub inline fn Encoder.put_bits(edit self, bits: Size, count: BitCount) {
 
 // One more byte always names a point in the interval, since the decoder takes the rest to be zeros.
 pub fn Encoder.finish(take self) -> List<u8> {
-  @narrow(min_range - 1, min_range - 1)
-  take @out
+  claim never panics
+  claim (old self).interval().ends_as(result)
+
+  Encoder { out, low, .. } = take self
+  var code = take out
+  point = carry_over(edit code, low + min_range - 1)
+  code.push(u8(point / min_range))
+  proof leading_of_all(code)
+  proof unfold leading(code, code.size + 6) 7
+  code
 }
 
 inline fn Encoder.narrow(edit self, offset: Size, width: Size) {
-  var low = @low + offset, range = width
-  if low >= full_range {
-    low -= full_range
-    add_carry(edit @out)
-  }
+  proved require width > 0 and offset + width <= @range
 
+  spec before = (old self).interval()
+  claim @interval() == widened(before.low + offset, width, before.size)
+
+  var low = carry_over(edit @out, @low + offset), range = width
   while range < min_range {
+    decreases full_range - range
+    invariant 0 <= low < full_range and 1 <= range <= full_range
+    invariant big_endian(@out) * full_range + low + range <= pow256(@out.size) * full_range
+    invariant widened(big_endian(@out) * full_range + low, range, @out.size)
+      == widened(before.low + offset, width, before.size)
+
     @out.push(u8(low / min_range))
     low = low % min_range * 256
     range *= 256
@@ -60,24 +89,73 @@ inline fn Encoder.narrow(edit self, offset: Size, width: Size) {
   @range = range
 }
 
+// Returns the part of `low` that fits the window, and adds the rest to the digits before it.
+inline fn carry_over(edit digits: [u8], low: Int) -> Int {
+  if low < full_range { return low }
+  add_carry(edit digits)
+  low - full_range
+}
+
 fn add_carry(edit digits: [u8]) {
-  for at in reverse 0..digits.size {
-    digits[at] = digits[at] +% 1
-    if digits[at] != 0 { return }
+  claim if big_endian(old digits) + 1 < pow256(digits.size) {
+    big_endian(digits) == big_endian(old digits) + 1
   }
+
+  for at in reverse 0..digits.size {
+    invariant digits[..at] == (old digits)[..at]
+    invariant every i in at..digits.size { digits[i] == 0 and (old digits)[i] == 255 }
+
+    digits[at] = digits[at] +% 1
+    if digits[at] != 0 {
+      proof carried(old digits, digits, at)
+      return
+    }
+  }
+
+  proof all_ones(old digits)
 }
 
 // `offset` is how far the fraction is above the start of the interval.
-pub type Decoder { bytes: [u8], position: Size, offset: Size, range: Range }
+pub type Decoder { pub readonly bytes: [u8], position: Size, offset: Size, range: Range }
+  claim @position >= window_bytes and @offset < @range
+
+pub spec fn Decoder.interval(self) -> Interval {
+  low = leading(@bytes, @position) - @offset
+  Interval { low, range: @range, size: @position - window_bytes }
+}
+
+// Whether an Encoder that had come this far, and then wrote `share`, could have led to these bytes.
+pub spec fn Decoder.is_before(self, share: Share) -> Bool { @interval().after(share).holds(@bytes) }
+
+pub spec fn Decoder.point(self, total: Total) -> Int { @offset / (@range / total) }
 
 pub fn Decoder.new(bytes: [u8]) -> Decoder fails Damaged {
-  var decoder = Decoder { bytes, position: 0, offset: 0, range: full_range }
-  for _ in 0..window_bytes { decoder.offset = decoder.offset * 256 + decoder.next_byte() }
-  decoder
+  claim fails == bytes.is_empty()
+  claim if succeeds {
+    result.bytes == bytes and result.interval() == Interval.whole()
+  }
+
+  if bytes.is_empty() { fail :malformed }
+
+  var offset = 0
+  for at in 0..window_bytes {
+    invariant offset == leading(bytes, at) and 0 <= offset < 1 << (8 * at)
+
+    offset = offset * 256 + (bytes.get(at) else 0)
+  }
+
+  Decoder { bytes, position: window_bytes, offset, range: full_range }
 }
 
 // Returns a point in `0..total` that's inside the next symbol's share.
 pub inline fn Decoder.peek(self, total: Total) -> Size fails Damaged {
+  claim if succeeds { result == @point(total) and result < total }
+  claim every share: Share {
+    if share.total == total and @is_before(share) {
+      succeeds and share.start <= result < share.start + share.size
+    }
+  }
+
   point = @offset / (@range / total)
   if point >= total { fail :malformed }
   point
@@ -85,9 +163,20 @@ pub inline fn Decoder.peek(self, total: Total) -> Size fails Damaged {
 
 // Moves past the symbol whose share holds the point that `peek` returned.
 pub inline fn Decoder.consume(edit self, share: Share) fails Damaged {
+  proved require share.start <= @point(share.total) < share.start + share.size
+
+  claim never panics
+  claim @bytes == old @bytes
+  claim if (old self).is_before(share) { succeeds }
+  claim if succeeds { @interval() == (old self).interval().after(share) }
+
   step = @range / share.total
   var offset = @offset - step * share.start, range = step * share.size
   while range < min_range {
+    invariant 0 <= offset < range <= full_range and @bytes == old @bytes
+    invariant widened(leading(@bytes, @position) - offset, range, @position - window_bytes)
+      == (old self).interval().after(share)
+
     offset = offset * 256 + @next_byte()
     range *= 256
   }
@@ -97,6 +186,17 @@ pub inline fn Decoder.consume(edit self, share: Share) fails Damaged {
 }
 
 pub inline fn Decoder.bits(edit self, count: BitCount) -> Size fails Damaged {
+  claim @bytes == old @bytes
+  claim every written: Size {
+    if written < 1 << count and (old self).interval().after_bits(written, count).holds(@bytes) {
+      succeeds and result == written
+    }
+  }
+
+  claim if succeeds {
+    result < 1 << count and @interval() == (old self).interval().after_bits(result, count)
+  }
+
   bits = @peek(1 << count)
   @consume(Share { start: bits, size: 1, total: 1 << count })
   bits
