@@ -2,24 +2,53 @@
 // nothing. A writer and a reader stay in step by learning from the same answers.
 
 import ./bag { Count }
-import ./range_coder { Decoder, Encoder, Share }
+import ./range_coder { Decoder, Encoder, Interval, Share }
 import ./wire { Damaged }
 
 const max_weight = 0xffff
 
 type Weight = u16 where it >= 1
 
+// A model and the coder's interval, once a value has been coded.
+pub spec data Coded<Model: Exact> { model: Model, interval: Interval }
+
 // A question whose answer is yes or no.
 pub type Flag { no: Weight, yes: Weight }
 
 pub fn Flag.new() -> Flag { Flag { no: 1, yes: 1 } }
 
+pub spec fn Flag.coded(self, interval: Interval, answer: Bool) -> Coded<Flag> {
+  opaque
+
+  claim result.interval.is_within(interval)
+
+  var model = self
+  model.learn(answer)
+  Coded { model, interval: interval.after(@share(answer)) }
+}
+
 pub fn Flag.write(edit self, edit encoder: Encoder, answer: Bool) {
+  spec coded = (old self).coded((old encoder).interval(), answer)
+  claim never panics
+  claim self == coded.model and encoder.interval() == coded.interval
+
   encoder.put(@share(answer))
   @learn(answer)
 }
 
 pub fn Flag.read(edit self, edit decoder: Decoder) -> Bool fails Damaged {
+  claim never panics
+  claim decoder.bytes == old decoder.bytes
+  claim every written: Bool {
+    coded = (old self).coded((old decoder).interval(), written)
+    if coded.interval.holds(decoder.bytes) {
+      succeeds
+        and result == written
+        and self == coded.model
+        and decoder.interval() == coded.interval
+    }
+  }
+
   answer = decoder.peek(Int(@no) + @yes) >= @no
   decoder.consume(@share(answer))
   @learn(answer)
@@ -57,30 +86,80 @@ pub fn Number.new() -> Number {
   Number { flags: List.filled(exact_thresholds + 128, Flag.new()) }
 }
 
+pub spec fn Number.coded(
+  self,
+  interval: Interval,
+  value: Count,
+  low: Count,
+  high: Count,
+) -> Coded<Number> {
+  opaque
+
+  decreases high - low
+
+  claim result.interval.is_within(interval)
+
+  if low >= high { return Coded { model: self, interval } }
+  threshold = next_threshold(low, high)
+  index = flag_index(threshold)
+  asked = @flags[index].coded(interval, value >= threshold)
+  model = Number { flags: @flags.with_item_at(index, asked.model) }
+  if value >= threshold {
+    model.coded(asked.interval, value, threshold, high)
+  } else {
+    model.coded(asked.interval, value, low, threshold - 1)
+  }
+}
+
 pub fn Number.write(edit self, edit encoder: Encoder, value: Count, low: Count, high: Count) {
   require low <= value <= high
 
-  _ = search(low, high, threshold => {
+  spec coded = (old self).coded((old encoder).interval(), value, low, high)
+  claim never panics
+  claim self == coded.model and encoder.interval() == coded.interval
+
+  var least = low, most = high
+  while least < most {
+    decreases most - least
+    invariant @coded(encoder.interval(), value, least, most) == coded
+
+    threshold = next_threshold(least, most)
     @flags[flag_index(threshold)].write(edit encoder, value >= threshold)
-    value >= threshold
-  })
+    if value >= threshold { least = threshold } else { most = threshold - 1 }
+  }
 }
 
 pub fn Number.read(edit self, edit decoder: Decoder, low: Count, high: Count) -> Count
     fails Damaged {
   require low <= high
 
+  claim never panics
+  claim decoder.bytes == old decoder.bytes
   claim if succeeds { low <= result <= high }
+  claim every written: Count {
+    coded = (old self).coded((old decoder).interval(), written, low, high)
+    if low <= written <= high and coded.interval.holds(decoder.bytes) {
+      succeeds
+        and result == written
+        and self == coded.model
+        and decoder.interval() == coded.interval
+    }
+  }
 
-  search(low, high, threshold => @flags[flag_index(threshold)].read(edit decoder))
-}
-
-inline fn search<E>(low: Count, high: Count, is_at_least: fn(Count) -> Bool fails E) -> Count
-    fails E {
   var least = low, most = high
   while least < most {
+    decreases most - least
+    invariant low <= least <= most <= high and decoder.bytes == old decoder.bytes
+    invariant every written: Count {
+      coded = (old self).coded((old decoder).interval(), written, low, high)
+      if low <= written <= high and coded.interval.holds(decoder.bytes) {
+        least <= written <= most and @coded(decoder.interval(), written, least, most) == coded
+      }
+    }
+
     threshold = next_threshold(least, most)
-    if is_at_least(threshold) { least = threshold } else { most = threshold - 1 }
+    is_at_least = @flags[flag_index(threshold)].read(edit decoder)
+    if is_at_least { least = threshold } else { most = threshold - 1 }
   }
 
   least
@@ -97,6 +176,8 @@ fn next_threshold(least: Count, most: Count) -> Count {
 }
 
 fn flag_index(threshold: Count) -> Size {
+  claim result < exact_thresholds + 128
+
   if threshold < exact_thresholds { return threshold }
   exact_thresholds + 2 * threshold.trailing_zeros() + Int(threshold.is_power_of_two())
 }
