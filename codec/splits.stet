@@ -4,8 +4,8 @@
 //
 // The odds are integers, so that every machine writes the same bytes.
 
-import ./adaptive { Flag, Number }
-import ./range_coder { Decoder, Encoder, Share, Total, max_total }
+import ./adaptive { Coded, Flag, Number }
+import ./range_coder { Decoder, Encoder, Interval, Share, Total, max_total }
 import ./wire { Damaged }
 
 // Up to here, the 2^n ways to split fit the coder's total, so the odds are exact.
@@ -20,8 +20,54 @@ pub fn Splits.new() -> Splits {
   Splits { is_lopsided: Flag.new(), lopsided_minority: Number.new() }
 }
 
+pub spec fn Splits.coded(self, interval: Interval, size: Size, left: Size) -> Coded<Splits> {
+  opaque
+
+  require left <= size
+
+  claim result.interval.is_within(interval)
+
+  if size <= max_exact_size {
+    return Coded { model: self, interval: interval.after(share_of(exact_odds[size].weights, left)) }
+  }
+
+  minority = min(left, size - left)
+  sized = @minority_coded(interval, size, minority)
+  if 2 * minority == size { return sized }
+  Coded { ..sized, interval: sized.interval.after_bits(Int(left > minority), 1) }
+}
+
+spec fn Splits.minority_coded(
+  self,
+  interval: Interval,
+  size: Size,
+  minority: Size,
+) -> Coded<Splits> {
+  require size > max_exact_size, minority <= size / 2
+
+  claim result.interval.is_within(interval)
+
+  least_usual = least_usual_minority(size)
+  flagged = @is_lopsided.coded(interval, minority < least_usual)
+  if minority < least_usual {
+    counted = @lopsided_minority.coded(flagged.interval, minority, 0, least_usual - 1)
+    model = Splits { is_lopsided: flagged.model, lopsided_minority: counted.model }
+    Coded { model, interval: counted.interval }
+  } else {
+    share = share_of(near_even_weights(size, near_even_symbols(size)), size / 2 - minority)
+    Coded {
+      model: Splits { ..self, is_lopsided: flagged.model },
+      interval: flagged.interval.after(share),
+    }
+  }
+}
+
 pub fn Splits.write(edit self, edit encoder: Encoder, size: Size, left: Size) {
   require left <= size
+
+  spec coded = (old self).coded((old encoder).interval(), size, left)
+  claim never panics
+  claim self == coded.model and encoder.interval() == coded.interval
 
   if size <= max_exact_size {
     exact_odds[size].write(edit encoder, left)
@@ -43,9 +89,24 @@ pub fn Splits.write(edit self, edit encoder: Encoder, size: Size, left: Size) {
 // Returns how many of `size` items go left.
 pub fn Splits.read(edit self, edit decoder: Decoder, size: Size) -> Size fails Damaged {
   claim never panics
+  claim decoder.bytes == old decoder.bytes
   claim if succeeds { result <= size }
+  claim every written: Size {
+    if written <= size {
+      coded = (old self).coded((old decoder).interval(), size, written)
+      if coded.interval.holds(decoder.bytes) {
+        succeeds
+          and result == written
+          and self == coded.model
+          and decoder.interval() == coded.interval
+      }
+    }
+  }
 
-  if size <= max_exact_size { return exact_odds[size].read(edit decoder) }
+  if size <= max_exact_size {
+    prove exact_odds[size].weights.size == size + 1
+    return exact_odds[size].read(edit decoder)
+  }
 
   minority = if @is_lopsided.read(edit decoder) {
     @lopsided_minority.read(edit decoder, 0, least_usual_minority(size) - 1)
@@ -74,12 +135,32 @@ fn Odds.of(take weights: List<Total>) -> Odds {
   Odds { weights, total }
 }
 
+spec fn share_of(weights: [Total], symbol: Int) -> Share {
+  require 0 <= symbol < weights.size, weights.sum() <= max_total
+
+  Share { start: weights[..symbol].sum(), size: weights[symbol], total: weights.sum() }
+}
+
 inline fn Odds.write(self, edit encoder: Encoder, symbol: Size) {
+  require symbol < @weights.size
+
+  claim never panics
+  claim encoder.interval() == (old encoder).interval().after(share_of(@weights, symbol))
+
   encoder.put(Share { start: @weights[..symbol].sum(), size: @weights[symbol], total: @total })
 }
 
 inline fn Odds.read(self, edit decoder: Decoder) -> Size fails Damaged {
-  claim if succeeds { result < @weights.size }
+  claim never panics
+  claim decoder.bytes == old decoder.bytes
+  claim if succeeds {
+    result < @weights.size
+      and decoder.interval() == (old decoder).interval().after(share_of(@weights, result))
+  }
+
+  claim every written in 0..@weights.size {
+    if (old decoder).is_before(share_of(@weights, written)) { succeeds and result == written }
+  }
 
   point = decoder.peek(@total)
   var symbol = 0, start = 0
@@ -113,14 +194,13 @@ fn near_even_odds(size: Size) -> Odds {
   require size > max_exact_size
 
   claim never panics
-  claim result.weights.size <= size / 2
+  claim result.weights == near_even_weights(size, near_even_symbols(size))
 
   symbols = size / 2 - least_usual_minority(size) + 1
   var weights = List<Total>(), weight = max_total / symbols
   weights.reserve(symbols)
   for symbol in 0..symbols {
-    invariant 1 <= weight <= max_total / symbols
-    invariant symbol <= weights.sum() <= symbol * (max_total / symbols)
+    invariant weights == near_even_weights(size, symbol) and weight == mirrored_weight(size, symbol)
 
     minority = size / 2 - symbol
 
@@ -130,4 +210,36 @@ fn near_even_odds(size: Size) -> Odds {
   }
 
   Odds.of(weights)
+}
+
+spec fn near_even_symbols(size: Size) -> Int {
+  require size > max_exact_size
+
+  claim 2 <= result <= size / 2 and result <= max_total
+
+  size / 2 - least_usual_minority(size) + 1
+}
+
+// The first `count` of the weights that FORMAT.md gives.
+spec fn near_even_weights(size: Size, count: Int) -> List<Total> {
+  require size > max_exact_size, 0 <= count <= near_even_symbols(size)
+
+  claim result.size == count
+  claim count <= result.sum() <= count * (max_total / near_even_symbols(size)) <= max_total
+
+  if count == 0 { return [] }
+  weight = mirrored_weight(size, count - 1)
+  is_even = count == 1 and size % 2 == 0
+  near_even_weights(size, count - 1) + [if is_even { weight.ceil_div(2) } else { weight }]
+}
+
+// The weight of a split and its mirror image together.
+spec fn mirrored_weight(size: Size, symbol: Int) -> Int {
+  require size > max_exact_size, 0 <= symbol <= size / 2
+
+  claim 1 <= result <= max_total / near_even_symbols(size)
+
+  if symbol == 0 { return max_total / near_even_symbols(size) }
+  minority = size / 2 - (symbol - 1)
+  (mirrored_weight(size, symbol - 1) * minority).ceil_div(size - minority + 1)
 }
