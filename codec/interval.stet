@@ -21,8 +21,20 @@ pub spec fn Interval.holds(self, code: [u8]) -> Bool {
 // Whether an Encoder that finished here could have returned `code`.
 pub spec fn Interval.ends_as(self, code: [u8]) -> Bool { @holds(code) and code.size == @size + 1 }
 
+// How many times the whole has been halved to get this far, rounded down.
+pub spec fn Interval.bits_spent(self) -> Int {
+  opaque
+
+  claim 8 * @size <= result <= 8 * @size + 8
+
+  proof narrower_is_halved_more(min_range, @range)
+  proof unfold halvings(min_range) 10
+
+  8 * @size + halvings(@range)
+}
+
 pub spec fn Interval.is_within(self, outer: Interval) -> Bool {
-  every code: [u8] {
+  @bits_spent() >= outer.bits_spent() and every code: [u8] {
     if @holds(code) { outer.holds(code) }
   }
 }
@@ -31,11 +43,14 @@ pub spec fn Interval.after(self, share: Share) -> Interval {
   opaque
 
   claim result.is_within(self)
+  claim if 2 * share.size <= share.total { result.bits_spent() > @bits_spent() }
 
   step = @range / share.total
   prove step >= 1 and step * share.total <= @range
   prove step * share.size >= 1 and step * share.start >= 0
   prove step * share.start + step * share.size <= @range
+  proof narrower_is_halved_more(step * share.size, @range)
+  if 2 * share.size <= share.total { proof narrower_is_halved_more(2 * step * share.size, @range) }
   widened(@low + step * share.start, step * share.size, @size)
 }
 
@@ -50,13 +65,22 @@ spec fn widened(low: Int, range: Int, size: Int) -> Interval {
   require 1 <= range <= full_range, size >= 0
   decreases full_range - range
 
-  claim result.size >= size
+  claim result.size >= size and result.bits_spent() == 8 * size + halvings(range)
   claim every code: [u8] {
     if result.holds(code) { is_inside(code, low, range, size) }
   }
 
   if range >= min_range { return Interval { low, range, size } }
+  proof unfold halvings(range) 9
   widened(low * 256, range * 256, size + 1)
+}
+
+spec fn halvings(range: Int) -> Int {
+  decreases full_range - range
+
+  claim result >= 0
+
+  if range <= 0 or 2 * range > full_range { 0 } else { 1 + halvings(2 * range) }
 }
 
 spec fn is_inside(code: [u8], low: Int, range: Int, size: Int) -> Bool {
@@ -94,4 +118,13 @@ proof fn all_ones(digits: [u8]) {
   require every digit in digits { digit == 255 }
 
   claim big_endian(digits) + 1 == pow256(digits.size)
+}
+
+proof fn narrower_is_halved_more(narrow: Int, wide: Int) {
+  require 1 <= narrow <= wide
+  decreases full_range - narrow
+
+  claim halvings(narrow) >= halvings(wide)
+
+  if 2 * wide <= full_range { narrower_is_halved_more(2 * narrow, 2 * wide) }
 }

@@ -27,6 +27,9 @@ pub spec fn Splits.coded(self, interval: Interval, size: Size, left: Size) -> Co
 
   claim result.interval.is_within(interval)
 
+  // A split takes at least a bit, which limits how many items a few bytes can tell apart.
+  claim if size > 0 { result.interval.bits_spent() > interval.bits_spent() }
+
   if size <= max_exact_size {
     return Coded { model: self, interval: interval.after(share_of(exact_odds[size].weights, left)) }
   }
@@ -46,6 +49,7 @@ spec fn Splits.minority_coded(
   require size > max_exact_size, minority <= size / 2
 
   claim result.interval.is_within(interval)
+  claim if 2 * minority == size { result.interval.bits_spent() > interval.bits_spent() }
 
   least_usual = least_usual_minority(size)
   flagged = @is_lopsided.coded(interval, minority < least_usual)
@@ -225,6 +229,8 @@ spec fn near_even_weights(size: Size, count: Int) -> List<Total> {
   require size > max_exact_size, 0 <= count <= near_even_symbols(size)
 
   claim result.size == count
+  claim if size % 2 == 0 and count >= 1 { result[0] == mirrored_weight(size, 0).ceil_div(2) }
+  claim if size % 2 == 0 and count >= 2 { 2 * result[0] <= result.sum() }
   claim count <= result.sum() <= count * (max_total / near_even_symbols(size)) <= max_total
 
   if count == 0 { return [] }
