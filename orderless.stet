@@ -45,12 +45,19 @@ TooManyBytes is Shown {
 
 // Packs items of any lengths, which may repeat. Their order has no effect on the result.
 pub fn encode(items: [List<u8>]) -> List<u8> {
+  claim never panics
+  claim terminates
+
   encode_counts(items.map(item => Entry { item })) catch _ { never }
 }
 
 // Like `encode`, for items that are already counted, or are borrowed from text or a larger buffer.
 // If several entries have the same item, their counts are added.
 pub fn encode_counts(take entries: List<Entry>) -> List<u8> fails CountOverflow {
+  claim never panics
+  claim terminates
+  claim fails == ((old entries).sum(entry => entry.count) > Int.max_value())
+
   encode_bag(Bag.of(entries))
 }
 

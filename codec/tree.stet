@@ -9,8 +9,11 @@
 // Each item is followed by how often it's repeated. The second part has the tails, which are the
 // remaining whole bytes of the lone items, as they are.
 
+part branches
+
 import ./adaptive { Flag, Number }
 import ./bag { Bag, Count, Entry, OwnedEntry }
+import ./bits { agree, bit, bit_at }
 import ./range_coder { BitCount, Decoder, Encoder }
 import ./splits { Splits }
 import ./wire { Damaged, Input }
@@ -47,6 +50,13 @@ spec fn Walk.steps_to_longest(self) -> Int {
   max(9 * (@longest + 1) - branch.depth - branch.min_length, 0)
 }
 
+// Whether these are the entries that are left.
+spec fn Walk.is_before(self, entries: [Entry]) -> Bool {
+  is_ready(@pending, entries, @longest)
+    and (every entry in entries { entry.count > 0 })
+    and @repeats_left == entries.sum(entry => entry.count - 1)
+}
+
 fn Walk.new(summary: Summary) -> Walk {
   Walk {
     longest: summary.longest,
@@ -71,6 +81,10 @@ fn Walk.pass_end(edit self, branch: Branch, has_ended: Bool) {
 }
 
 inline fn Walk.divide(edit self, branch: Branch, left: Size) {
+  proved require left <= branch.size, not branch.can_end_an_item()
+
+  claim @pending == old @pending + branch.halves(left)
+
   depth = branch.depth + 1
   if left < branch.size {
     @pending.push(Branch { ..branch, size: branch.size - left, depth, last_bit: true })
@@ -89,7 +103,16 @@ fn Walk.min_repeats(self) -> Count {
 // `repeats` counts each item's copies after its first.
 type Summary { distinct: Size, repeats: Count, shortest: Size, longest: Size }
 
+spec fn Summary.describes(self, bag: Bag) -> Bool {
+  @distinct == bag.entries.size
+    and @repeats == bag.total - bag.entries.size
+    and every entry in bag.entries { @shortest <= entry.item.size <= @longest }
+}
+
 fn Summary.of(bag: Bag) -> Summary {
+  claim never panics
+  claim result.describes(bag)
+
   var shortest = Size.largest(), longest: Size = 0
   for entry in bag.entries {
     shortest = min(shortest, entry.item.size)
@@ -126,10 +149,17 @@ fn Summary.read(edit decoder: Decoder, total: Count, coded_size: Size) -> Summar
 pub fn write(edit out: List<u8>, bag: Bag) {
   require bag.total > 0
 
+  claim never panics
+  claim terminates
+
   summary = Summary.of(bag)
   var writer = Writer { walk: Walk.new(summary), encoder: Encoder.new(), tails: [] }
   summary.write(edit writer.encoder, bag.total)
-  for at in 0..bag.entries.size { writer.write_first(bag.entries[at..]) }
+  for at in 0..bag.entries.size {
+    invariant writer.walk.is_before(bag.entries[at..])
+
+    writer.write_first(bag.entries[at..])
+  }
 
   Writer { encoder, tails, .. } = take writer
   wire.put_length_prefixed(edit out, encoder.finish())
@@ -140,6 +170,11 @@ type Writer { walk: Walk, encoder: Encoder, tails: List<u8> }
 
 // Writes the first of the entries that are left, and the branches on the way to it.
 fn Writer.write_first(edit self, entries: [Entry]) {
+  proved require entries.size > 0, @walk.is_before(entries)
+
+  claim never panics
+  claim @walk.is_before(entries[1..])
+
   @write_item(entries)
   repeats = entries[0].count - 1
   @walk.repeats.write(edit @encoder, repeats, @walk.min_repeats(), @walk.repeats_left)
@@ -147,20 +182,34 @@ fn Writer.write_first(edit self, entries: [Entry]) {
 }
 
 fn Writer.write_item(edit self, entries: [Entry]) {
+  proved require entries.size > 0, is_ready(@walk.pending, entries, @walk.longest)
+
+  claim never panics
+  claim covers(@walk.pending, entries[1..], @walk.longest)
+  claim @walk.repeats_left == old @walk.repeats_left
+
   item = entries[0].item
   while @walk.pending.pop() is some(branch) {
+    decreases @walk.steps_to_longest()
+    invariant covers(@walk.pending, entries, @walk.longest)
+
+    proof pushed(@walk.pending, branch, entries, @walk.longest)
     if branch.size == 1 {
       @write_lone_item(branch, item)
       return
     }
 
     if branch.can_end_an_item() {
+      proof end_keeps_cover(@walk.pending, branch, entries, @walk.longest)
       has_ended = item.size == branch.min_length
       @walk.ends[branch.end_context()].write(edit @encoder, has_ended)
       @walk.pass_end(branch, has_ended)
       if has_ended { return }
     } else {
+      proof split_keeps_cover(@walk.pending, branch, entries, @walk.longest)
+      proof ones_come_last(branch, entries, @walk.longest)
       left = entries[..branch.size].partition_point(entry => not bit_at(entry.item, branch.depth))
+      prove left == branch.left_size(entries)
       @walk.splits.write(edit @encoder, branch.size, left)
       @walk.divide(branch, left)
     }
@@ -176,8 +225,6 @@ fn Writer.write_lone_item(edit self, branch: Branch, item: [u8]) {
 
   @tails.extend(item[branch.depth.ceil_div(8)..])
 }
-
-fn bit_at(item: [u8], depth: Count) -> Bool { (item[depth / 8] & (u8(0x80) >> (depth % 8))) != 0 }
 
 // `item` holds the latest item, whose first bits the next one shares.
 pub type Reader { walk: Walk, decoder: Decoder, tails: Input, item: List<u8> }
