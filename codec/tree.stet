@@ -9,12 +9,13 @@
 // Each item is followed by how often it's repeated. The second part has the tails, which are the
 // remaining whole bytes of the lone items, as they are.
 
-part branches
+part branches, progress
 
+import leb128
 import ./adaptive { Flag, Number }
 import ./bag { Bag, Count, Entry, OwnedEntry }
 import ./bits { agree, bit, bit_at }
-import ./range_coder { BitCount, Decoder, Encoder }
+import ./range_coder { BitCount, Decoder, Encoder, Interval }
 import ./splits { Splits }
 import ./wire { Damaged, Input }
 
@@ -45,16 +46,9 @@ type Walk {
 spec fn Walk.remaining(self) -> Int { @pending.sum(branch => branch.size) + @repeats_left }
 
 // How many more splits and ends the next branch can have before it passes the longest length.
-spec fn Walk.steps_to_longest(self) -> Int {
-  branch = @pending.last() else return 0
-  max(9 * (@longest + 1) - branch.depth - branch.min_length, 0)
-}
-
-// Whether these are the entries that are left.
-spec fn Walk.is_before(self, entries: [Entry]) -> Bool {
-  is_ready(@pending, entries, @longest)
-    and (every entry in entries { entry.count > 0 })
-    and @repeats_left == entries.sum(entry => entry.count - 1)
+spec fn steps_to_longest(pending: [Branch], longest: Int) -> Int {
+  branch = pending.last() else return 0
+  max(9 * (longest + 1) - branch.depth - branch.min_length, 0)
 }
 
 fn Walk.new(summary: Summary) -> Walk {
@@ -123,6 +117,11 @@ fn Summary.of(bag: Bag) -> Summary {
 }
 
 fn Summary.write(self, edit encoder: Encoder, total: Count) {
+  proved require @repeats < total, @shortest <= @longest, encoder.interval() == Interval.whole()
+
+  claim never panics
+  claim encoder.interval() == @interval(total)
+
   var number = Number.new()
   number.write(edit encoder, @repeats, 0, total - 1)
   number.write(edit encoder, @shortest, 0, Size.largest())
@@ -151,12 +150,17 @@ pub fn write(edit out: List<u8>, bag: Bag) {
 
   claim never panics
   claim terminates
+  claim out.starts_with(old out) and is_form_of(out[old out.size..], bag)
 
   summary = Summary.of(bag)
   var writer = Writer { walk: Walk.new(summary), encoder: Encoder.new(), tails: [] }
   summary.write(edit writer.encoder, bag.total)
   for at in 0..bag.entries.size {
-    invariant writer.walk.is_before(bag.entries[at..])
+    spec whole = start_of(bag).ending(bag.entries)
+    spec rest = writer.progress().ending(bag.entries[at..])
+
+    invariant writer.progress().is_before(bag.entries[at..])
+    invariant rest.interval == whole.interval and writer.tails + rest.tails == whole.tails
 
     writer.write_first(bag.entries[at..])
   }
@@ -168,12 +172,15 @@ pub fn write(edit out: List<u8>, bag: Bag) {
 
 type Writer { walk: Walk, encoder: Encoder, tails: List<u8> }
 
+spec fn Writer.progress(self) -> Progress { @walk.progress(@encoder.interval()) }
+
 // Writes the first of the entries that are left, and the branches on the way to it.
 fn Writer.write_first(edit self, entries: [Entry]) {
-  proved require entries.size > 0, @walk.is_before(entries)
+  proved require entries.size > 0, @progress().is_before(entries)
 
+  spec step = (old self).progress().entry_step(entries)
   claim never panics
-  claim @walk.is_before(entries[1..])
+  claim @progress() == step.progress and @tails == old @tails + step.tail
 
   @write_item(entries)
   repeats = entries[0].count - 1
@@ -184,14 +191,15 @@ fn Writer.write_first(edit self, entries: [Entry]) {
 fn Writer.write_item(edit self, entries: [Entry]) {
   proved require entries.size > 0, is_ready(@walk.pending, entries, @walk.longest)
 
+  spec step = (old self).progress().item_step(entries)
   claim never panics
-  claim covers(@walk.pending, entries[1..], @walk.longest)
-  claim @walk.repeats_left == old @walk.repeats_left
+  claim @progress() == step.progress and @tails == old @tails + step.tail
 
   item = entries[0].item
   while @walk.pending.pop() is some(branch) {
-    decreases @walk.steps_to_longest()
+    decreases steps_to_longest(@walk.pending, @walk.longest)
     invariant covers(@walk.pending, entries, @walk.longest)
+    invariant @progress().item_step(entries) == step and @tails == old @tails
 
     proof pushed(@walk.pending, branch, entries, @walk.longest)
     if branch.size == 1 {
@@ -217,6 +225,12 @@ fn Writer.write_item(edit self, entries: [Entry]) {
 }
 
 fn Writer.write_lone_item(edit self, branch: Branch, item: [u8]) {
+  proved require branch.min_length <= item.size <= @walk.longest
+
+  spec step = (old self).progress().lone_item_step(branch, item)
+  claim never panics
+  claim @progress() == step.progress and @tails == old @tails + step.tail
+
   @walk.lengths.write(edit @encoder, item.size, branch.min_length, @walk.longest)
   bit_count = branch.bits_left_in_byte()
   if bit_count > 0 {
@@ -281,7 +295,7 @@ fn Reader.read_item(edit self) fails Damaged {
   claim if succeeds { @remaining() == (old self).remaining() - 1 }
 
   while @walk.pending.pop() is some(branch) {
-    decreases @walk.steps_to_longest()
+    decreases steps_to_longest(@walk.pending, @walk.longest)
     invariant not @walk.pending.is_empty() and @remaining() == (old self).remaining()
 
     if branch.min_length > @walk.longest { fail :malformed }

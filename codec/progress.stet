@@ -1,0 +1,186 @@
+// What the tree form of a bag is. The Writer is proved to write this, and the Reader to undo it.
+
+part of tree
+
+// A Walk, with the interval that the coder has reached.
+spec data Progress {
+  longest: Size,
+  repeats_left: Count,
+  pending: List<Branch>,
+  splits: Splits,
+  ends: List<Flag>,
+  lengths: Number,
+  repeats: Number,
+  interval: Interval,
+} where ends.size == end_contexts
+
+spec fn Walk.progress(self, interval: Interval) -> Progress {
+  Progress {
+    longest: @longest,
+    repeats_left: @repeats_left,
+    pending: @pending,
+    splits: @splits,
+    ends: @ends,
+    lengths: @lengths,
+    repeats: @repeats,
+    interval,
+  }
+}
+
+// Whether these are the entries that are left.
+spec fn Progress.is_before(self, entries: [Entry]) -> Bool {
+  is_ready(@pending, entries, @longest)
+    and (every entry in entries { entry.count > 0 })
+    and @repeats_left == entries.sum(entry => entry.count - 1)
+}
+
+// Where a walk is after an item or an entry, and the bytes that it added to the tails.
+spec data Step { progress: Progress, tail: List<u8> }
+
+// Goes through the branches on the way to the first item.
+spec fn Progress.item_step(self, entries: [Entry]) -> Step {
+  opaque
+
+  require entries.size > 0, is_ready(@pending, entries, @longest)
+  decreases steps_to_longest(@pending, @longest)
+
+  claim result.progress.longest == @longest and result.progress.repeats_left == @repeats_left
+  claim covers(result.progress.pending, entries[1..], @longest)
+  claim leads_to(entries[0].item, result.progress.pending, entries[1..])
+  claim result.progress.interval.is_within(@interval)
+
+  item = entries[0].item
+  branch = @pending[@pending.size - 1]
+  others = @pending[..@pending.size - 1]
+  prove @pending == others + [branch]
+  proof pushed(others, branch, entries, @longest)
+  popped = Progress { ..self, pending: others }
+  if branch.size == 1 { return popped.lone_item_step(branch, item) }
+
+  if branch.can_end_an_item() {
+    proof end_keeps_cover(others, branch, entries, @longest)
+    has_ended = item.size == branch.min_length
+    passed = popped.after_end(branch, has_ended)
+    if has_ended { Step { progress: passed, tail: [] } } else { passed.item_step(entries) }
+  } else {
+    proof split_keeps_cover(others, branch, entries, @longest)
+    popped.after_split(branch, branch.left_size(entries)).item_step(entries)
+  }
+}
+
+spec fn Progress.after_end(self, branch: Branch, has_ended: Bool) -> Progress {
+  require branch.size > 1, branch.min_length <= @longest
+
+  coded = @ends[branch.end_context()].coded(@interval, has_ended)
+  Progress {
+    ..self,
+    pending: @pending + [branch.past_end(has_ended)],
+    ends: @ends.with_item_at(branch.end_context(), coded.model),
+    interval: coded.interval,
+  }
+}
+
+spec fn Progress.after_split(self, branch: Branch, left: Size) -> Progress {
+  require left <= branch.size, not branch.can_end_an_item()
+
+  coded = @splits.coded(@interval, branch.size, left)
+  Progress {
+    ..self,
+    pending: @pending + branch.halves(left),
+    splits: coded.model,
+    interval: coded.interval,
+  }
+}
+
+spec fn Progress.lone_item_step(self, branch: Branch, item: [u8]) -> Step {
+  require branch.min_length <= item.size <= @longest
+
+  claim result.progress.interval.is_within(@interval)
+
+  coded = @lengths.coded(@interval, item.size, branch.min_length, @longest)
+  bit_count = branch.bits_left_in_byte()
+  interval = if bit_count > 0 {
+    coded.interval.after_bits(Int(item[branch.depth / 8]) % (1 << bit_count), bit_count)
+  } else {
+    coded.interval
+  }
+
+  Step {
+    progress: Progress { ..self, lengths: coded.model, interval },
+    tail: item[branch.depth.ceil_div(8)..],
+  }
+}
+
+// The first item, and then its repeats.
+spec fn Progress.entry_step(self, entries: [Entry]) -> Step {
+  opaque
+
+  require entries.size > 0, @is_before(entries)
+
+  claim result.progress.is_before(entries[1..])
+  claim leads_to(entries[0].item, result.progress.pending, entries[1..])
+  claim result.progress.interval.is_within(@interval)
+
+  step = @item_step(entries)
+  Step { ..step, progress: step.progress.after_repeats(entries[0].count - 1) }
+}
+
+spec fn Progress.after_repeats(self, repeats: Count) -> Progress {
+  require repeats <= @repeats_left
+
+  least = if @pending.is_empty() { @repeats_left } else { 0 }
+  coded = @repeats.coded(@interval, repeats, least, @repeats_left)
+  Progress {
+    ..self,
+    repeats_left: @repeats_left - repeats,
+    repeats: coded.model,
+    interval: coded.interval,
+  }
+}
+
+// The interval after the last entry, and the tails that are still to come.
+spec data Ending { interval: Interval, tails: List<u8> }
+
+spec fn Progress.ending(self, entries: [Entry]) -> Ending {
+  opaque
+
+  require @is_before(entries)
+  decreases entries.size
+
+  claim result.interval.is_within(@interval)
+
+  if entries.is_empty() { return Ending { interval: @interval, tails: [] } }
+  step = @entry_step(entries)
+  rest = step.progress.ending(entries[1..])
+  Ending { ..rest, tails: step.tail + rest.tails }
+}
+
+spec fn Summary.interval(self, total: Count) -> Interval {
+  require total > 0, @shortest <= @longest
+
+  first = Number.new().coded(Interval.whole(), @repeats, 0, total - 1)
+  second = first.model.coded(first.interval, @shortest, 0, Size.largest())
+  second.model.coded(second.interval, @longest - @shortest, 0, Size.largest() - @shortest).interval
+}
+
+// Where a walk is once the summary has been coded.
+spec fn start_of(bag: Bag) -> Progress {
+  require bag.total > 0
+
+  claim result.is_before(bag.entries)
+
+  summary = Summary.of(bag)
+  Walk.new(summary).progress(summary.interval(bag.total))
+}
+
+// Whether `bytes` are the tree form of the bag: a length, that many coded bytes, and the tails.
+pub spec fn is_form_of(bytes: [u8], bag: Bag) -> Bool {
+  opaque
+  if bag.total == 0 { return false }
+  ending = start_of(bag).ending(bag.entries)
+  coded_size = ending.interval.size + 1
+  length = leb128.encoding(coded_size)
+  if bytes.size < length.size + coded_size { return false }
+  coded = bytes[length.size..length.size + coded_size]
+  bytes == length + coded + ending.tails and ending.interval.holds(coded)
+}
