@@ -25,6 +25,14 @@ pub spec fn count_of(entries: [Entry], item: [u8]) -> Int {
   entries.sum(entry => if entry.item == item { entry.count } else { 0 })
 }
 
+// Whether `found` is the first of the entries, or is none if there aren't any.
+pub spec fn is_first(found: OwnedEntry?, entries: [Entry]) -> Bool {
+  first = entries.first() else return found is none
+  found is some(entry) and entry.item == first.item and entry.count == first.count
+}
+
+pub spec fn after_first(entries: [Entry]) -> [Entry] { entries[min(1, entries.size)..] }
+
 pub spec fn prefixed_size(item: [u8]) -> Int { leb128.encoding(item.size).size + item.size }
 
 // The bytes that it takes to list every copy of every item after its length.

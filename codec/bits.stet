@@ -19,6 +19,13 @@ pub spec fn agree(a: [u8], b: [u8], depth: Int) -> Bool {
   every at in 0..depth { bit(a, at) == bit(b, at) }
 }
 
+// Whether `path` is the first `depth` bits of `item`, padded with zeros to a whole byte.
+pub spec fn is_path_to(path: [u8], item: [u8], depth: Int) -> Bool {
+  path.size == (depth + 7) / 8
+    and agree(path, item, depth)
+    and every at in depth..8 * path.size { not bit(path, at) }
+}
+
 pub fn bit_at(item: [u8], depth: Count) -> Bool {
   proved require depth < 8 * item.size
 
@@ -79,4 +86,32 @@ pub proof fn prefix_sorts_first(a: [u8], b: [u8]) {
 
   agreeing_bytes_are_equal(a, b, a.size)
   less_past(a, b, a.size)
+}
+
+// A path has its item's whole bytes, and its last byte lacks only the item's lower bits.
+pub proof fn path_bytes(path: [u8], item: [u8], depth: Int) {
+  require 0 <= depth <= 8 * item.size, is_path_to(path, item, depth)
+
+  spec i = depth / 8
+  claim path[..i] == item[..i]
+  claim if depth % 8 > 0 {
+    path[i] | u8(Int(item[i]) % (1 << (8 - depth % 8))) == item[i]
+  }
+
+  agreeing_bytes_are_equal(path, item, i)
+  if depth % 8 > 0 {
+    agreeing_top_bits(path, item, i, depth % 8)
+    prove every at in depth % 8..8 { not bit_of_byte(path[i], at) } by {
+      prove not bit(path, 8 * i + at)
+    }
+
+    lower_bits_complete(path[i], item[i], depth % 8)
+  }
+}
+
+proof fn lower_bits_complete(top: u8, byte: u8, count: Int) {
+  require 0 < count < 8, Int(top) >> (8 - count) == Int(byte) >> (8 - count)
+  require every at in 0..8 { at < count or not bit_of_byte(top, at) }
+
+  claim top | u8(Int(byte) % (1 << (8 - count))) == byte
 }

@@ -43,6 +43,12 @@ spec fn is_ascending(entries: [Entry]) -> Bool {
   }
 }
 
+// How many items the branches could give without another split: each has a last one, and some can
+// end one where they are.
+spec fn items_without_a_split(pending: [Branch]) -> Int {
+  pending.sum(branch => 1 + Int(branch.can_end_an_item()))
+}
+
 // How many of the branch's items have a 0 next.
 spec fn Branch.left_size(self, entries: [Entry]) -> Size {
   opaque

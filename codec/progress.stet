@@ -34,6 +34,12 @@ spec fn Progress.is_before(self, entries: [Entry]) -> Bool {
     and @repeats_left == entries.sum(entry => entry.count - 1)
 }
 
+// A split takes at least a bit, and turns one place for an item into at most four. So this never
+// falls, and it rises with each item.
+spec fn Progress.items_paid_for(self) -> Int {
+  3 * @interval.bits_spent() - items_without_a_split(@pending)
+}
+
 // Where a walk is after an item or an entry, and the bytes that it added to the tails.
 spec data Step { progress: Progress, tail: List<u8> }
 
@@ -48,6 +54,7 @@ spec fn Progress.item_step(self, entries: [Entry]) -> Step {
   claim covers(result.progress.pending, entries[1..], @longest)
   claim leads_to(entries[0].item, result.progress.pending, entries[1..])
   claim result.progress.interval.is_within(@interval)
+  claim result.progress.items_paid_for() > @items_paid_for()
 
   item = entries[0].item
   branch = @pending[@pending.size - 1]
@@ -120,6 +127,7 @@ spec fn Progress.entry_step(self, entries: [Entry]) -> Step {
   claim result.progress.is_before(entries[1..])
   claim leads_to(entries[0].item, result.progress.pending, entries[1..])
   claim result.progress.interval.is_within(@interval)
+  claim result.progress.items_paid_for() > @items_paid_for()
 
   step = @item_step(entries)
   Step { ..step, progress: step.progress.after_repeats(entries[0].count - 1) }
@@ -148,6 +156,7 @@ spec fn Progress.ending(self, entries: [Entry]) -> Ending {
   decreases entries.size
 
   claim result.interval.is_within(@interval)
+  claim 3 * result.interval.bits_spent() >= @items_paid_for() + entries.size
 
   if entries.is_empty() { return Ending { interval: @interval, tails: [] } }
   step = @entry_step(entries)
@@ -183,4 +192,47 @@ pub spec fn is_form_of(bytes: [u8], bag: Bag) -> Bool {
   if bytes.size < length.size + coded_size { return false }
   coded = bytes[length.size..length.size + coded_size]
   bytes == length + coded + ending.tails and ending.interval.holds(coded)
+}
+
+// The reader's limit on how many items a coded byte tells apart never refuses a true bag.
+proof fn true_bags_are_within_the_limit(bag: Bag) {
+  require bag.total > 0
+
+  spec coded_size = start_of(bag).ending(bag.entries).interval.size + 1
+  claim bag.entries.size <= max_items_per_coded_byte * coded_size
+}
+
+// Whether `step` is what comes of taking `branch` next.
+spec fn Progress.goes_on_to(self, step: Step, branch: Branch, entries: [Entry]) -> Bool {
+  require branch.describes(entries, @longest)
+
+  item = entries[0].item
+  if branch.size == 1 { return step == @lone_item_step(branch, item) }
+  if branch.can_end_an_item() and item.size == branch.min_length {
+    return step == Step { progress: @after_end(branch, true), tail: [] }
+  }
+
+  next = if branch.can_end_an_item() {
+    @after_end(branch, false)
+  } else {
+    @after_split(branch, branch.left_size(entries))
+  }
+
+  is_ready(next.pending, entries, @longest) and step == next.item_step(entries)
+}
+
+proof fn first_branch(progress: Progress, popped: Progress, branch: Branch, entries: [Entry]) {
+  require progress == Progress { ..popped, pending: popped.pending + [branch] }
+  require entries.size > 0, is_ready(progress.pending, entries, progress.longest)
+
+  claim branch.describes(entries, progress.longest)
+    and popped.goes_on_to(progress.item_step(entries), branch, entries)
+
+  unfold progress.item_step(entries)
+  pushed(popped.pending, branch, entries, popped.longest)
+  if not branch.can_end_an_item() {
+    split_keeps_cover(popped.pending, branch, entries, popped.longest)
+  } else if branch.size > 1 {
+    end_keeps_cover(popped.pending, branch, entries, popped.longest)
+  }
 }

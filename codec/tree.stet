@@ -13,8 +13,8 @@ part branches, progress
 
 import leb128
 import ./adaptive { Flag, Number }
-import ./bag { Bag, Count, Entry, OwnedEntry }
-import ./bits { agree, bit, bit_at }
+import ./bag { Bag, Count, Entry, OwnedEntry, after_first, is_first }
+import ./bits { agree, bit, bit_at, is_path_to }
 import ./range_coder { BitCount, Decoder, Encoder, Interval }
 import ./splits { Splits }
 import ./wire { Damaged, Input }
@@ -133,6 +133,18 @@ fn Summary.write(self, edit encoder: Encoder, total: Count) {
 const max_items_per_coded_byte = 32
 
 fn Summary.read(edit decoder: Decoder, total: Count, coded_size: Size) -> Summary fails Damaged {
+  proved require decoder.interval() == Interval.whole()
+
+  claim decoder.bytes == old decoder.bytes
+  claim every written: Summary {
+    if written.distinct + written.repeats == total
+        and 0 < written.distinct <= max_items_per_coded_byte * coded_size
+        and written.shortest <= written.longest
+        and written.interval(total).holds(decoder.bytes) {
+      succeeds and result == written and decoder.interval() == written.interval(total)
+    }
+  }
+
   if total == 0 { fail :malformed }
 
   var number = Number.new()
@@ -250,9 +262,62 @@ pub spec fn Reader.is_consistent(self) -> Bool {
   @walk.repeats_left == 0 or not @walk.pending.is_empty()
 }
 
+spec fn Reader.progress(self) -> Progress { @walk.progress(@decoder.interval()) }
+
+// Whether the bytes that are left are what the Writer wrote for these entries.
+pub spec fn Reader.holds(self, entries: [Entry]) -> Bool {
+  opaque
+  if not @progress().is_before(entries) { return false }
+  ending = @progress().ending(entries)
+  leads_to(@item, @walk.pending, entries)
+    and ending.interval.ends_as(@decoder.bytes)
+    and @tails.rest == ending.tails
+}
+
+// Whether the bytes that are left begin with what the Writer wrote in `step`.
+spec fn Reader.is_before(self, step: Step) -> Bool {
+  step.progress.interval.holds(@decoder.bytes) and @tails.rest.starts_with(step.tail)
+}
+
+// Whether the bytes that are left begin with the first of these entries' items.
+spec fn Reader.is_before_item(self, entries: [Entry]) -> Bool {
+  entries.size > 0
+    and is_ready(@walk.pending, entries, @walk.longest)
+    and leads_to(@item, @walk.pending, entries)
+    and @is_before(@progress().item_step(entries))
+}
+
+// Whether reading has taken `before` part of the way to that item.
+spec fn Reader.is_nearer(self, before: Reader, entries: [Entry]) -> Bool {
+  require before.is_before_item(entries)
+
+  @is_before_item(entries)
+    and @progress().item_step(entries) == before.progress().item_step(entries)
+}
+
+// Whether reading has taken `before` through `step`, and found `item`.
+spec fn Reader.has_taken(self, before: Reader, step: Step, item: [u8]) -> Bool {
+  @progress() == step.progress and before.tails.rest == step.tail + @tails.rest and @item == item
+}
+
 pub fn Reader.new(take input: Input, total: Count) -> Reader fails Damaged {
   claim never panics
   claim if succeeds { result.remaining() == total and result.is_consistent() }
+  claim every bag: Bag {
+    if bag.total == total and is_form_of(old input.rest, bag) {
+      succeeds and result.holds(bag.entries)
+    }
+  }
+
+  prove every bag: Bag {
+    if is_form_of(input.rest, bag) {
+      bag.total > 0
+        and bag.entries.size
+          <= max_items_per_coded_byte * (start_of(bag).ending(bag.entries).interval.size + 1)
+    }
+  } by {
+    true_bags_are_within_the_limit(bag)
+  }
 
   coded = input.length_prefixed()
   var decoder = Decoder.new(coded)
@@ -276,6 +341,12 @@ pub fn Reader.next(edit self) -> OwnedEntry? fails Damaged {
     }
   }
 
+  claim every entries: [Entry] {
+    if (old self).holds(entries) {
+      succeeds and is_first(result, entries) and @holds(after_first(entries))
+    }
+  }
+
   if @walk.pending.is_empty() {
     if not @decoder.is_at_end() { fail :malformed }
     @tails.expect_end()
@@ -293,31 +364,111 @@ fn Reader.read_item(edit self) fails Damaged {
 
   claim never panics
   claim if succeeds { @remaining() == (old self).remaining() - 1 }
-
-  while @walk.pending.pop() is some(branch) {
-    decreases steps_to_longest(@walk.pending, @walk.longest)
-    invariant not @walk.pending.is_empty() and @remaining() == (old self).remaining()
-
-    if branch.min_length > @walk.longest { fail :malformed }
-    @enter(branch)
-    if branch.size == 1 {
-      @read_lone_item(branch)
-      return
-    }
-
-    if branch.can_end_an_item() {
-      has_ended = @walk.ends[branch.end_context()].read(edit @decoder)
-      @walk.pass_end(branch, has_ended)
-      if has_ended { return }
-    } else {
-      left = @walk.splits.read(edit @decoder, branch.size)
-      @walk.divide(branch, left)
+  claim @decoder.bytes == old @decoder.bytes
+  claim every entries: [Entry] {
+    if (old self).is_before_item(entries) {
+      succeeds and @has_taken(old self, (old self).progress().item_step(entries), entries[0].item)
     }
   }
+
+  loop {
+    decreases steps_to_longest(@walk.pending, @walk.longest)
+    invariant not @walk.pending.is_empty() and @remaining() == (old self).remaining()
+    invariant @decoder.bytes == old @decoder.bytes and @tails.rest == old @tails.rest
+    invariant every entries: [Entry] {
+      if (old self).is_before_item(entries) { @is_nearer(old self, entries) }
+    }
+
+    if @read_branch() { return }
+  }
+}
+
+// Returns whether the next branch finished an item.
+inline fn Reader.read_branch(edit self) -> Bool fails Damaged {
+  proved require not @walk.pending.is_empty()
+
+  claim never panics
+  claim @decoder.bytes == old @decoder.bytes
+  claim if succeeds { @remaining() == (old self).remaining() - Int(result) }
+  claim if succeeds and not result {
+    not @walk.pending.is_empty()
+      and @tails.rest == old @tails.rest
+      and steps_to_longest(@walk.pending, @walk.longest)
+        < steps_to_longest(old @walk.pending, old @walk.longest)
+  }
+
+  claim every entries: [Entry] {
+    if (old self).is_before_item(entries) {
+      succeeds
+        and if result {
+          @has_taken(old self, (old self).progress().item_step(entries), entries[0].item)
+        } else {
+          @is_nearer(old self, entries)
+        }
+    }
+  }
+
+  branch = @walk.pending.pop() else never
+  spec popped = @progress()
+  prove every entries: [Entry] {
+    if (old self).is_before_item(entries) {
+      branch.describes(entries, @walk.longest)
+        and popped.goes_on_to((old self).progress().item_step(entries), branch, entries)
+    }
+  } by {
+    first_branch((old self).progress(), popped, branch, entries)
+  }
+
+  if branch.min_length > @walk.longest { fail :malformed }
+  @enter(branch)
+  prove every entries: [Entry] {
+    if (old self).is_before_item(entries) { is_path_to(@item, entries[0].item, branch.depth) }
+  }
+
+  if branch.size == 1 {
+    @read_lone_item(branch)
+    return true
+  }
+
+  if branch.can_end_an_item() {
+    has_ended = @walk.ends[branch.end_context()].read(edit @decoder)
+    @walk.pass_end(branch, has_ended)
+    prove @progress().pending == popped.after_end(branch, has_ended).pending
+    prove every entries: [Entry] {
+      if (old self).is_before_item(entries) {
+        has_ended == (entries[0].item.size == branch.min_length)
+          and @progress() == popped.after_end(branch, has_ended)
+      }
+    }
+
+    prove every entries: [Entry] {
+      if (old self).is_before_item(entries) and has_ended { @item == entries[0].item }
+    } by {
+      bits.path_bytes(@item, entries[0].item, branch.depth)
+    }
+
+    return has_ended
+  }
+
+  left = @walk.splits.read(edit @decoder, branch.size)
+  @walk.divide(branch, left)
+  prove every entries: [Entry] {
+    if (old self).is_before_item(entries) {
+      left == branch.left_size(entries) and @progress() == popped.after_split(branch, left)
+    }
+  }
+
+  false
 }
 
 // Makes `item` the bits that lead to the branch, padded with zeros to a whole byte.
 inline fn Reader.enter(edit self, branch: Branch) {
+  claim never panics
+  claim @item.size == branch.depth.ceil_div(8)
+  claim agree(@item, old @item, branch.depth - 1)
+  claim branch.depth == 0 or bit(@item, branch.depth - 1) == branch.last_bit
+  claim every at in branch.depth..8 * @item.size { not bit(@item, at) }
+
   size = branch.depth.ceil_div(8)
   @item.truncate(size)
   @item.grow_to(size, 0)
@@ -329,6 +480,30 @@ inline fn Reader.enter(edit self, branch: Branch) {
 }
 
 fn Reader.read_lone_item(edit self, branch: Branch) fails Damaged {
+  proved require branch.min_length <= @walk.longest, @item.size == branch.depth.ceil_div(8)
+
+  claim never panics
+  claim @decoder.bytes == old @decoder.bytes
+  claim every item: [u8] {
+    if branch.min_length <= item.size <= old @walk.longest
+        and is_path_to(old @item, item, branch.depth) {
+      step = (old self).progress().lone_item_step(branch, item)
+      if (old self).is_before(step) { succeeds and @has_taken(old self, step, item) }
+    }
+  }
+
+  prove every item: [u8] {
+    if branch.min_length <= item.size and is_path_to(@item, item, branch.depth) {
+      i = branch.depth / 8
+      @item[..i] == item[..i]
+        and if branch.depth % 8 > 0 {
+          @item[i] | u8(Int(item[i]) % (1 << branch.bits_left_in_byte())) == item[i]
+        }
+    }
+  } by {
+    bits.path_bytes(@item, item, branch.depth)
+  }
+
   length = @walk.lengths.read(edit @decoder, branch.min_length, @walk.longest)
   bit_count = branch.bits_left_in_byte()
   if bit_count > 0 { @item[branch.depth / 8] |= u8(@decoder.bits(bit_count)) }

@@ -31,6 +31,13 @@ pub fn put_length_prefixed(edit out: List<u8>, bytes: [u8]) {
 pub data Input { rest: [u8] }
 
 pub fn Input.varint(edit self) -> u64 fails Damaged {
+  claim every number: u64 {
+    written = leb128.encoding(Int(number))
+    if (old @rest).starts_with(written) {
+      succeeds and result == number and old @rest == written + @rest
+    }
+  }
+
   var end = 0
   number = leb128.read(@rest, edit end) else {
     fail if @rest.size < leb128.max_size { :truncated } else { :malformed }
@@ -47,7 +54,16 @@ pub fn Input.bytes(edit self, size: u64) -> [u8] fails Damaged {
   bytes
 }
 
-pub fn Input.length_prefixed(edit self) -> [u8] fails Damaged { @bytes(@varint()) }
+pub fn Input.length_prefixed(edit self) -> [u8] fails Damaged {
+  claim every bytes: [u8] {
+    written = leb128.encoding(bytes.size) + bytes
+    if (old @rest).starts_with(written) {
+      succeeds and result == bytes and old @rest == written + @rest
+    }
+  }
+
+  @bytes(@varint())
+}
 
 pub fn Input.expect_end(self) fails Damaged {
   if not @rest.is_empty() { fail :trailing_bytes }
