@@ -84,7 +84,7 @@ pub proof fn same_counts_same_bag(a: Bag, b: Bag) {
   same_counts_same_entries(a.entries, b.entries)
 }
 
-spec fn is_canonical(entries: [Entry]) -> Bool {
+pub spec fn is_canonical(entries: [Entry]) -> Bool {
   (every i in 1..entries.size { entries[i - 1].item < entries[i].item })
     and (every entry in entries { entry.count > 0 })
 }

@@ -1,7 +1,19 @@
 // The plain form: each item after its length, in sorted order, with repeats written out.
 
-import ./bag { Bag, Count, OwnedEntry, listed_size, prefixed_size }
+import leb128
+import ./bag {
+  Bag, Count, Entry, OwnedEntry, after_first, is_canonical, is_first, listed_size, prefixed_size,
+}
 import ./wire { Damaged, Input }
+
+pub spec fn form_of(entries: [Entry]) -> List<u8> {
+  first = entries.first() else return []
+  copies(first.item, first.count) + form_of(entries[1..])
+}
+
+spec fn copies(item: [u8], count: Int) -> List<u8> {
+  if count <= 0 { [] } else { leb128.encoding(item.size) + item + copies(item, count - 1) }
+}
 
 // Says whether the form would take at most `budget` bytes, without writing what may be far more.
 pub fn fits(bag: Bag, budget: Size) -> Bool {
@@ -20,11 +32,17 @@ pub fn fits(bag: Bag, budget: Size) -> Bool {
 
 pub fn write(edit out: List<u8>, bag: Bag) {
   claim out.size == old out.size + listed_size(bag.entries)
+  claim out == old out + form_of(bag.entries)
 
-  for entry in bag.entries {
-    spec start = out.size
+  for at, entry in bag.entries {
+    invariant out.size == old out.size + listed_size(bag.entries[..at])
+    invariant out + form_of(bag.entries[at..]) == old out + form_of(bag.entries)
+
+    spec start = out
     for written in 0..entry.count {
-      invariant out.size == start + written * prefixed_size(entry.item)
+      invariant out.size == start.size + written * prefixed_size(entry.item)
+      invariant out + copies(entry.item, entry.count - written)
+        == start + copies(entry.item, entry.count)
 
       wire.put_length_prefixed(edit out, entry.item)
     }
@@ -33,7 +51,27 @@ pub fn write(edit out: List<u8>, bag: Bag) {
 
 pub data Reader { input: Input, remaining: Count }
 
+// Whether the bytes that are left are what `write` wrote for these entries.
+pub spec fn Reader.holds(self, entries: [Entry]) -> Bool {
+  opaque
+  is_canonical(entries)
+    and @remaining == entries.sum(entry => entry.count)
+    and @input.rest == form_of(entries)
+}
+
 pub fn Reader.next(edit self) -> OwnedEntry? fails Damaged {
+  claim never panics
+  claim if succeeds and result is none { old @remaining == 0 and @remaining == 0 }
+  claim if succeeds and result is some(entry) {
+    entry.count > 0 and @remaining == old @remaining - entry.count
+  }
+
+  claim every entries: [Entry] {
+    if (old self).holds(entries) {
+      succeeds and is_first(result, entries) and @holds(after_first(entries))
+    }
+  }
+
   if @remaining == 0 {
     @input.expect_end()
     return none
@@ -43,6 +81,25 @@ pub fn Reader.next(edit self) -> OwnedEntry? fails Damaged {
   item = @input.length_prefixed()
   var count = 1
   while count < @remaining {
+    invariant 1 <= count <= @remaining and @remaining == old @remaining
+    invariant every entries: [Entry] {
+      if (old self).holds(entries) {
+        entries.size > 0
+          and item == entries[0].item
+          and count <= entries[0].count
+          and @input.rest == copies(item, entries[0].count - count) + form_of(entries[1..])
+      }
+    }
+
+    // What comes next is another copy, or else the second entry.
+    prove every entries: [Entry] {
+      if (old self).holds(entries) {
+        at = Int(count == entries[0].count)
+        at < entries.size
+          and @input.rest.starts_with(leb128.encoding(entries[at].item.size) + entries[at].item)
+      }
+    }
+
     var ahead = @input
     following = ahead.length_prefixed()
     if following > item { break }
