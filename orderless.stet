@@ -7,10 +7,12 @@ pub module
 
 import leb128
 import system
-import ./codec/bag { Bag }
+import ./codec/bag { after_first, bytes_in, is_first, listed, repeated }
 import ./codec/plain
 import ./codec/tree
 import ./codec/wire { Input }
+
+pub type Bag = bag.Bag
 
 // A number of items, which can't be negative.
 pub type Count = bag.Count
@@ -57,12 +59,27 @@ pub fn encode_counts(take entries: List<Entry>) -> List<u8> fails CountOverflow 
   claim never panics
   claim terminates
   claim fails == ((old entries).sum(entry => entry.count) > Int.max_value())
+  claim if succeeds {
+    Bag.of(old entries) returns items and is_packing_of(result, items)
+  }
 
   encode_bag(Bag.of(entries))
 }
 
 // The packed bytes begin with a varint, which is twice the count of items, plus 1 for a tree.
+pub spec fn is_packing_of(packed: [u8], items: Bag) -> Bool {
+  opaque
+
+  claim if result { claimed_count(packed) == items.total }
+
+  plain_header = leb128.encoding(2 * items.total)
+  tree_header = leb128.encoding(2 * items.total + 1)
+  packed == plain_header + plain.form_of(items.entries)
+    or (packed.starts_with(tree_header) and tree.is_form_of(packed[tree_header.size..], items))
+}
+
 fn encode_bag(items: Bag) -> List<u8> {
+  claim is_packing_of(result, items)
   claim result.size <= leb128.encoding(2 * items.total).size + bag.listed_size(items.entries)
 
   header = 2 * u64(items.total)
@@ -97,17 +114,39 @@ pub fn decode(
 
   claim if succeeds { result.sum(item => item.size) <= max_bytes }
 
+  // What was packed comes back, unless it's really beyond a limit.
+  claim every packed_bag: Bag {
+    if is_packing_of(packed, packed_bag) and packed_bag.total <= max_items {
+      if bytes_in(packed_bag.entries) > max_bytes {
+        fails TooManyBytes
+      } else {
+        succeeds and result == listed(packed_bag.entries)
+      }
+    }
+  }
+
+  spec var entries_read = 0
   var items = List<List<u8>>(), room = max_bytes
   var reader = Reader.new(packed, max_items)
   while reader.next() is some(entry) {
     decreases reader.remaining
     invariant items.size + reader.remaining == claimed_count(packed)
     invariant items.sum(item => item.size) + room == max_bytes
+    invariant every packed_bag: Bag {
+      if is_packing_of(packed, packed_bag) {
+        entries = packed_bag.entries
+        0 <= entries_read <= entries.size
+          and reader.holds(entries[entries_read..])
+          and items == listed(entries[..entries_read])
+          and bytes_in(entries[..entries_read]) + room == max_bytes
+      }
+    }
 
     size = i128(entry.count) * entry.item.size
     if size > room { fail TooManyBytes { max_bytes } }
     room -= Int(size)
     push_copies(edit items, entry)
+    spec entries_read += 1
   }
 
   items
@@ -116,11 +155,13 @@ pub fn decode(
 fn push_copies(edit items: List<List<u8>>, take entry: OwnedEntry) {
   require entry.count > 0
 
+  claim items == old items + repeated(old entry.item, old entry.count)
   claim items.size == old items.size + old entry.count
   claim items.sum(item => item.size)
     == (old items).sum(item => item.size) + old entry.count * old entry.item.size
 
   for pushed in 0..entry.count - 1 {
+    invariant items == old items + repeated(entry.item, pushed)
     invariant items.sum(item => item.size)
       == (old items).sum(item => item.size) + pushed * entry.item.size
 
@@ -144,6 +185,15 @@ pub type Reader {
 
 type Body = plain(plain.Reader) | tree(tree.Reader) | failed(Damaged)
 
+// Whether the bytes that are left are the packing of these entries.
+pub spec fn Reader.holds(self, entries: [Entry]) -> Bool {
+  match @body {
+    :plain(reader) => reader.holds(entries)
+    :tree(reader) => reader.holds(entries)
+    :failed(_) => false
+  }
+}
+
 spec fn claimed_count(packed: [u8]) -> Int? {
   if leb128.end(packed, 0) > 0 { Int(leb128.first(packed)) / 2 } else { none }
 }
@@ -154,6 +204,12 @@ pub fn Reader.new(packed: [u8], max_items: Count) -> Reader fails TooManyItems |
   claim (fails TooManyItems) == (claimed_count(packed) is some(count) and count > max_items)
   claim if succeeds {
     result.remaining == claimed_count(packed) and result.remaining <= max_items
+  }
+
+  claim every packed_bag: Bag {
+    if is_packing_of(packed, packed_bag) and packed_bag.total <= max_items {
+      succeeds and result.holds(packed_bag.entries)
+    }
   }
 
   var input = Input { rest: packed }
@@ -179,6 +235,12 @@ pub Reader is Iterator {
     claim if succeeds and result is none { old @remaining == 0 and @remaining == 0 }
     claim if succeeds and result is some(entry) {
       entry.count > 0 and @remaining == old @remaining - entry.count
+    }
+
+    claim every entries: [Entry] {
+      if (old self).holds(entries) {
+        succeeds and is_first(result, entries) and @holds(after_first(entries))
+      }
     }
 
     found = @body.next() catch damage {

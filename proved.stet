@@ -1,8 +1,38 @@
-// The laws of `encode` and `encode_counts`, in terms of what their callers pass.
+// The laws of packing and unpacking, in terms of what their callers pass.
 
 import leb128
-import ./codec/bag { Bag, Entry, count_of }
-import ./orderless
+import ./codec/bag { Bag, Count, Entry, count_of }
+import ./orderless { TooManyBytes, TooManyItems }
+
+// Decoding returns the items in sorted order, and only refuses them if they're beyond a limit.
+pub proof fn items_come_back(items: [List<u8>], max_items: Count, max_bytes: Size) {
+  claim if orderless.encode(items) returns packed {
+    if items.size > max_items {
+      orderless.decode(packed, max_items, max_bytes) fails TooManyItems
+    } else if items.sum(item => item.size) > max_bytes {
+      orderless.decode(packed, max_items, max_bytes) fails TooManyBytes
+    } else {
+      orderless.decode(packed, max_items, max_bytes) == items.sorted()
+    }
+  }
+
+  entries = items.map(item => Entry { item })
+  if Bag.of(entries) returns packed_bag {
+    unpacked = bag.listed(packed_bag.entries)
+    prove every item in items + unpacked { unpacked.count_of(item) == items.count_of(item) } by {
+      bag.listing_keeps_counts(packed_bag.entries, item)
+      each_counts_once(items, item)
+    }
+
+    prove is_permutation(unpacked, items)
+    bag.listing_is_sorted(packed_bag.entries)
+    prove unpacked == items.sorted()
+  }
+}
+
+proof fn each_counts_once(items: [List<u8>], counted: [u8]) {
+  claim count_of(items.map(item => Entry { item }), counted) == items.count_of(counted)
+}
 
 pub proof fn only_counts_matter(a: List<Entry>, b: List<Entry>) {
   require every item: [u8] { count_of(a, item) == count_of(b, item) }

@@ -25,6 +25,23 @@ pub spec fn count_of(entries: [Entry], item: [u8]) -> Int {
   entries.sum(entry => if entry.item == item { entry.count } else { 0 })
 }
 
+// The sum of the items' lengths, counting repeats.
+pub spec fn bytes_in(entries: [Entry]) -> Int {
+  entries.sum(entry => entry.count * entry.item.size)
+}
+
+// Each item, as many times as its count says.
+pub spec fn listed(entries: [Entry]) -> List<List<u8>> {
+  last = entries.last() else return []
+  listed(entries[..entries.size - 1]) + repeated(last.item, last.count)
+}
+
+pub spec fn repeated(item: [u8], count: Int) -> List<List<u8>> {
+  claim result.size == max(count, 0) and every each in result { each == item }
+
+  if count <= 0 { [] } else { repeated(item, count - 1) + [item] }
+}
+
 // Whether `found` is the first of the entries, or is none if there aren't any.
 pub spec fn is_first(found: OwnedEntry?, entries: [Entry]) -> Bool {
   first = entries.first() else return found is none
@@ -44,6 +61,7 @@ pub spec fn listed_size(entries: [Entry]) -> Int {
 pub fn Bag.of(take given: List<Entry>) -> Bag fails CountOverflow {
   claim fails == ((old given).sum(entry => entry.count) > Int.max_value())
   claim if succeeds { result.total == (old given).sum(entry => entry.count) }
+  claim if succeeds { bytes_in(result.entries) == bytes_in(old given) }
   claim if succeeds { listed_size(result.entries) == listed_size(old given) }
   claim if succeeds {
     every item: [u8] { count_of(result.entries, item) == count_of(old given, item) }
@@ -58,6 +76,7 @@ pub fn Bag.of(take given: List<Entry>) -> Bag fails CountOverflow {
     invariant every kept in entries { kept.count > 0 }
     invariant total == entries.sum(kept => kept.count)
     invariant total == given[..at].sum(each => each.count)
+    invariant bytes_in(entries) == bytes_in(given[..at])
     invariant listed_size(entries) == listed_size(given[..at])
     invariant if entries.size > 0 {
       every i in at..given.size { entries[entries.size - 1].item <= given[i].item }
@@ -110,4 +129,29 @@ proof fn count_up_to_first(entries: [Entry], item: [u8]) {
   }
 
   if entries.size > 0 { count_up_to_first(entries[1..], item) }
+}
+
+pub proof fn listing_keeps_counts(entries: [Entry], item: [u8]) {
+  claim listed(entries).count_of(item) == count_of(entries, item)
+
+  if entries.last() is some(last) {
+    listing_keeps_counts(entries[..entries.size - 1], item)
+    count_of_repeated(last.item, last.count, item)
+  }
+}
+
+proof fn count_of_repeated(item: [u8], count: Count, counted: [u8]) {
+  claim repeated(item, count).count_of(counted) == if item == counted { count } else { 0 }
+}
+
+pub proof fn listing_is_sorted(entries: [Entry]) {
+  require is_canonical(entries)
+
+  spec items = listed(entries)
+  claim every i in 1..items.size { items[i - 1] <= items[i] }
+  claim if entries.size > 0 {
+    items.size > 0 and items[items.size - 1] == entries[entries.size - 1].item
+  }
+
+  if entries.size > 0 { listing_is_sorted(entries[..entries.size - 1]) }
 }
