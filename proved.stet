@@ -1,7 +1,7 @@
 // The laws of packing and unpacking, in terms of what their callers pass.
 
 import leb128
-import ./codec/bag { Bag, Count, Entry, count_of }
+import ./codec/bag { Bag, Count, Entry, OwnedEntry, count_of }
 import ./orderless { TooManyBytes, TooManyItems }
 
 // Decoding returns the items in sorted order, and only refuses them if they're beyond a limit.
@@ -32,6 +32,47 @@ pub proof fn items_come_back(items: [List<u8>], max_items: Count, max_bytes: Siz
 
 proof fn each_counts_once(items: [List<u8>], counted: [u8]) {
   claim count_of(items.map(item => Entry { item }), counted) == items.count_of(counted)
+}
+
+// A Reader returns each item that was packed once, in sorted order, with the sum of its counts.
+pub fn counts_come_back(entries: List<Entry>, max_items: Count) -> List<OwnedEntry> {
+  claim never panics
+  claim terminates
+  claim succeeds == (entries.sum(entry => entry.count) <= max_items)
+  claim if succeeds {
+    every i in 1..result.size { result[i - 1].item < result[i].item }
+  }
+
+  claim if succeeds {
+    every entry in result { entry.count > 0 }
+  }
+
+  claim if succeeds {
+    every item: [u8] {
+      result.sum(entry => if entry.item == item { entry.count } else { 0 })
+        == count_of(entries, item)
+    }
+  }
+
+  packed = orderless.encode_counts(entries)
+  spec expected = Bag.of(entries).entries catch _ { [] }
+  var reader = orderless.Reader.new(packed, max_items), found = List<OwnedEntry>()
+  while reader.next() is some(entry) {
+    decreases reader.remaining
+    invariant found.size <= expected.size and reader.holds(expected[found.size..])
+    invariant every i, each in found {
+      each.item == expected[i].item and each.count == expected[i].count
+    }
+
+    invariant every item: [u8] {
+      found.sum(each => if each.item == item { each.count } else { 0 })
+        == count_of(expected[..found.size], item)
+    }
+
+    found.push(entry)
+  }
+
+  found
 }
 
 pub proof fn only_counts_matter(a: List<Entry>, b: List<Entry>) {
