@@ -113,6 +113,7 @@ pub fn decode(
   }
 
   claim if succeeds { result.sum(item => item.size) <= max_bytes }
+  claim if succeeds { result.is_sorted() }
 
   // What was packed comes back, unless it's really beyond a limit.
   claim every packed_bag: Bag {
@@ -132,6 +133,7 @@ pub fn decode(
     decreases reader.remaining
     invariant items.size + reader.remaining == claimed_count(packed)
     invariant items.sum(item => item.size) + room == max_bytes
+    invariant items.is_sorted() and (items.is_empty() or reader.is_past(items[items.size - 1]))
     invariant every packed_bag: Bag {
       if is_packing_of(packed, packed_bag) {
         entries = packed_bag.entries
@@ -194,6 +196,15 @@ pub spec fn Reader.holds(self, entries: [Entry]) -> Bool {
   }
 }
 
+// Whether the next item has to sort after this one.
+pub spec fn Reader.is_past(self, item: [u8]) -> Bool {
+  match @body {
+    :plain(reader) => reader.is_past(item)
+    :tree(reader) => reader.is_past(item)
+    :failed(_) => true
+  }
+}
+
 spec fn claimed_count(packed: [u8]) -> Int? {
   if leb128.end(packed, 0) > 0 { Int(leb128.first(packed)) / 2 } else { none }
 }
@@ -235,6 +246,13 @@ pub Reader is Iterator {
     claim if succeeds and result is none { old @remaining == 0 and @remaining == 0 }
     claim if succeeds and result is some(entry) {
       entry.count > 0 and @remaining == old @remaining - entry.count
+    }
+
+    // Whatever the bytes are, each item sorts after the one before.
+    claim if succeeds and result is some(entry) {
+      @is_past(entry.item) and every previous: [u8] {
+        if (old self).is_past(previous) { previous < entry.item }
+      }
     }
 
     claim every entries: [Entry] {

@@ -59,11 +59,22 @@ pub spec fn Reader.holds(self, entries: [Entry]) -> Bool {
     and @input.rest == form_of(entries)
 }
 
+// Whether the next item has to sort after this one.
+pub spec fn Reader.is_past(self, item: [u8]) -> Bool {
+  @remaining == 0 or item < @input.next_item()
+}
+
 pub fn Reader.next(edit self) -> OwnedEntry? fails Damaged {
   claim never panics
   claim if succeeds and result is none { old @remaining == 0 and @remaining == 0 }
   claim if succeeds and result is some(entry) {
     entry.count > 0 and @remaining == old @remaining - entry.count
+  }
+
+  claim if succeeds and result is some(entry) {
+    @is_past(entry.item) and every previous: [u8] {
+      if (old self).is_past(previous) { previous < entry.item }
+    }
   }
 
   claim every entries: [Entry] {

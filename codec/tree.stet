@@ -9,7 +9,7 @@
 // Each item is followed by how often it's repeated. The second part has the tails, which are the
 // remaining whole bytes of the lone items, as they are.
 
-part branches, progress
+part branches, order, progress
 
 import leb128
 import ./adaptive { Flag, Number }
@@ -257,9 +257,9 @@ pub type Reader { walk: Walk, decoder: Decoder, tails: Input, item: List<u8> }
 
 pub spec fn Reader.remaining(self) -> Int { @walk.remaining() }
 
-// Whether there's an item left for any repeats that are left.
+// Whether there's an item left for any repeats that are left, and the branches are in order.
 pub spec fn Reader.is_consistent(self) -> Bool {
-  @walk.repeats_left == 0 or not @walk.pending.is_empty()
+  (@walk.repeats_left == 0 or not @walk.pending.is_empty()) and @is_in_order()
 }
 
 spec fn Reader.progress(self) -> Progress { @walk.progress(@decoder.interval()) }
@@ -347,6 +347,12 @@ pub fn Reader.next(edit self) -> OwnedEntry? fails Damaged {
     }
   }
 
+  claim if succeeds and (old self).is_consistent() and result is some(entry) {
+    @is_past(entry.item) and every previous: [u8] {
+      if (old self).is_past(previous) { previous < entry.item }
+    }
+  }
+
   if @walk.pending.is_empty() {
     if not @decoder.is_at_end() { fail :malformed }
     @tails.expect_end()
@@ -354,6 +360,12 @@ pub fn Reader.next(edit self) -> OwnedEntry? fails Damaged {
   }
 
   @read_item()
+  prove every previous: [u8] {
+    if (old self).is_consistent() and (old self).is_past(previous) { previous < @item }
+  } by {
+    next_sorts_later(old self, previous, @item)
+  }
+
   repeats = @walk.repeats.read(edit @decoder, @walk.min_repeats(), @walk.repeats_left)
   @walk.repeats_left -= repeats
   OwnedEntry { item: @item, count: repeats + 1 }
@@ -364,6 +376,8 @@ fn Reader.read_item(edit self) fails Damaged {
 
   claim never panics
   claim if succeeds { @remaining() == (old self).remaining() - 1 }
+  claim if succeeds { (old self).admits(@item) }
+  claim if succeeds and (old self).is_in_order() { @is_in_order() and @is_past(@item) }
   claim @decoder.bytes == old @decoder.bytes
   claim every entries: [Entry] {
     if (old self).is_before_item(entries) {
@@ -375,6 +389,11 @@ fn Reader.read_item(edit self) fails Damaged {
     decreases steps_to_longest(@walk.pending, @walk.longest)
     invariant not @walk.pending.is_empty() and @remaining() == (old self).remaining()
     invariant @decoder.bytes == old @decoder.bytes and @tails.rest == old @tails.rest
+    invariant if (old self).is_in_order() { @is_in_order() }
+    invariant every item: [u8] {
+      if @admits(item) { (old self).admits(item) }
+    }
+
     invariant every entries: [Entry] {
       if (old self).is_before_item(entries) { @is_nearer(old self, entries) }
     }
@@ -390,6 +409,17 @@ inline fn Reader.read_branch(edit self) -> Bool fails Damaged {
   claim never panics
   claim @decoder.bytes == old @decoder.bytes
   claim if succeeds { @remaining() == (old self).remaining() - Int(result) }
+  claim if succeeds and result { (old self).admits(@item) }
+  claim if succeeds and not result {
+    every item: [u8] {
+      if @admits(item) { (old self).admits(item) }
+    }
+  }
+
+  claim if succeeds and (old self).is_in_order() {
+    @is_in_order() and (not result or @is_past(@item))
+  }
+
   claim if succeeds and not result {
     not @walk.pending.is_empty()
       and @tails.rest == old @tails.rest
@@ -484,6 +514,10 @@ fn Reader.read_lone_item(edit self, branch: Branch) fails Damaged {
 
   claim never panics
   claim @decoder.bytes == old @decoder.bytes
+  claim if succeeds {
+    @item.size >= branch.min_length and agree(@item, old @item, branch.depth)
+  }
+
   claim every item: [u8] {
     if branch.min_length <= item.size <= old @walk.longest
         and is_path_to(old @item, item, branch.depth) {

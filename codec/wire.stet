@@ -31,6 +31,11 @@ pub fn put_length_prefixed(edit out: List<u8>, bytes: [u8]) {
 pub data Input { rest: [u8] }
 
 pub fn Input.varint(edit self) -> u64 fails Damaged {
+  claim succeeds == (leb128.end(old @rest, 0) > 0)
+  claim if succeeds {
+    result == leb128.first(old @rest) and @rest == (old @rest)[leb128.end(old @rest, 0)..]
+  }
+
   claim every number: u64 {
     written = leb128.encoding(Int(number))
     if (old @rest).starts_with(written) {
@@ -54,7 +59,14 @@ pub fn Input.bytes(edit self, size: u64) -> [u8] fails Damaged {
   bytes
 }
 
+// What `length_prefixed` would return, if it succeeded.
+pub spec fn Input.next_item(self) -> [u8] {
+  start = leb128.end(@rest, 0)
+  @rest[start..min(start + Int(leb128.first(@rest)), @rest.size)]
+}
+
 pub fn Input.length_prefixed(edit self) -> [u8] fails Damaged {
+  claim if succeeds { result == (old self).next_item() }
   claim every bytes: [u8] {
     written = leb128.encoding(bytes.size) + bytes
     if (old @rest).starts_with(written) {
