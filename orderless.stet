@@ -79,8 +79,11 @@ pub spec fn is_packing_of(packed: [u8], items: Bag) -> Bool {
 }
 
 fn encode_bag(items: Bag) -> List<u8> {
+  spec plain_header = leb128.encoding(2 * items.total)
+  spec plain_size = plain_header.size + bag.listed_size(items.entries)
   claim is_packing_of(result, items)
-  claim result.size <= leb128.encoding(2 * items.total).size + bag.listed_size(items.entries)
+  claim result.size <= plain_size
+  claim if result.size == plain_size { result == plain_header + plain.form_of(items.entries) }
 
   header = 2 * u64(items.total)
   var out = List<u8>()
@@ -108,6 +111,7 @@ pub fn decode(
   claim never panics
   claim terminates
   claim (fails TooManyItems) == (claimed_count(packed) is some(count) and count > max_items)
+  claim if fails TooManyItems { Reader.next never called }
   claim if succeeds {
     result.size == claimed_count(packed) and result.size <= max_items
   }
@@ -205,6 +209,10 @@ pub spec fn Reader.is_past(self, item: [u8]) -> Bool {
   }
 }
 
+pub spec fn Reader.failure(self) -> Damaged? {
+  if @body is :failed(damage) { damage } else { none }
+}
+
 spec fn claimed_count(packed: [u8]) -> Int? {
   if leb128.end(packed, 0) > 0 { Int(leb128.first(packed)) / 2 } else { none }
 }
@@ -260,6 +268,10 @@ pub Reader is Iterator {
         succeeds and is_first(result, entries) and @holds(after_first(entries))
       }
     }
+
+    // A failure is final.
+    claim if fails Damaged(damage) { @failure() == damage }
+    claim if (old self).failure() is some(damage) { fails Damaged(again) and again == damage }
 
     found = @body.next() catch damage {
       @body = :failed(damage)

@@ -57,6 +57,27 @@ test "any flipped bit is refused, or gives a sorted bag" {
   }
 }
 
+test "from damaged bytes too, max_bytes only refuses items that exceed it" {
+  packed = each(sample(), orderless.encode(["a", "bc", "bc", "def"]))
+  for bit in 0..8 * packed.size {
+    var damaged = copy packed
+    damaged[bit / 8] ^= u8(1) << (bit % 8)
+    (entries, has_failed) = read_until_failure(damaged)
+    size = entries.sum(entry => entry.count * entry.item.size)
+    if has_failed {
+      expect orderless.decode(damaged, no_limit, max_bytes: size) fails orderless.Damaged(_)
+    } else {
+      expect orderless.decode(damaged, no_limit, max_bytes: size) succeeds
+    }
+
+    if size > 0 {
+      expect orderless.decode(damaged, no_limit, max_bytes: size - 1) fails orderless.TooManyBytes {
+        ..,
+      }
+    }
+  }
+}
+
 test "a made-up tree is refused, or gives a sorted bag" (
   header: u64,
   coded: List<u8>,
