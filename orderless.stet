@@ -168,8 +168,6 @@ fn push_copies(edit items: List<List<u8>>, take entry: OwnedEntry) {
 
   for pushed in 0..entry.count - 1 {
     invariant items == old items + repeated(entry.item, pushed)
-    invariant items.sum(item => item.size)
-      == (old items).sum(item => item.size) + pushed * entry.item.size
 
     items.push(entry.item)
   }

@@ -64,11 +64,6 @@ pub fn counts_come_back(entries: List<Entry>, max_items: Count) -> List<OwnedEnt
       each.item == expected[i].item and each.count == expected[i].count
     }
 
-    invariant every item: [u8] {
-      found.sum(each => if each.item == item { each.count } else { 0 })
-        == count_of(expected[..found.size], item)
-    }
-
     found.push(entry)
   }
 

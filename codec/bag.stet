@@ -134,14 +134,7 @@ proof fn count_up_to_first(entries: [Entry], item: [u8]) {
 pub proof fn listing_keeps_counts(entries: [Entry], item: [u8]) {
   claim listed(entries).count_of(item) == count_of(entries, item)
 
-  if entries.last() is some(last) {
-    listing_keeps_counts(entries[..entries.size - 1], item)
-    count_of_repeated(last.item, last.count, item)
-  }
-}
-
-proof fn count_of_repeated(item: [u8], count: Count, counted: [u8]) {
-  claim repeated(item, count).count_of(counted) == if item == counted { count } else { 0 }
+  if entries.last() is some(last) { listing_keeps_counts(entries[..entries.size - 1], item) }
 }
 
 pub proof fn listing_is_sorted(entries: [Entry]) {

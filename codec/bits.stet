@@ -51,7 +51,6 @@ pub proof fn agreeing_top_bits(a: [u8], b: [u8], i: Int, count: Int) {
 
   if count > 0 {
     agreeing_top_bits(a, b, i, count - 1)
-    prove bit(a, 8 * i + count - 1) == bit(b, 8 * i + count - 1)
     one_more_top_bit(a[i], b[i], count - 1)
   }
 }
@@ -74,9 +73,7 @@ pub proof fn zero_sorts_first(a: [u8], b: [u8], depth: Int) {
 
   i = depth / 8
   agreeing_bytes_are_equal(a, b, i)
-  agreeing_top_bits(a, b, i, depth % 8)
   one_more_top_bit(a[i], b[i], depth % 8)
-  less_past(a, b, i)
 }
 
 pub proof fn prefix_sorts_first(a: [u8], b: [u8]) {
@@ -85,7 +82,6 @@ pub proof fn prefix_sorts_first(a: [u8], b: [u8]) {
   claim if a.size == b.size { a == b } else { a < b }
 
   agreeing_bytes_are_equal(a, b, a.size)
-  less_past(a, b, a.size)
 }
 
 // A path has its item's whole bytes, and its last byte lacks only the item's lower bits.
@@ -99,14 +95,7 @@ pub proof fn path_bytes(path: [u8], item: [u8], depth: Int) {
   }
 
   agreeing_bytes_are_equal(path, item, i)
-  if depth % 8 > 0 {
-    agreeing_top_bits(path, item, i, depth % 8)
-    prove every at in depth % 8..8 { not bit_of_byte(path[i], at) } by {
-      prove not bit(path, 8 * i + at)
-    }
-
-    lower_bits_complete(path[i], item[i], depth % 8)
-  }
+  if depth % 8 > 0 { lower_bits_complete(path[i], item[i], depth % 8) }
 }
 
 proof fn lower_bits_complete(top: u8, byte: u8, count: Int) {

@@ -88,7 +88,6 @@ proof fn ones_come_last(branch: Branch, entries: [Entry], longest: Int) {
   claim every i in left..branch.size { bit(entries[i].item, branch.depth) }
 
   prove every i in left + 1..branch.size { bit(entries[i].item, branch.depth) } by {
-    prove entries[left].item < entries[i].item
     bits.zero_sorts_first(entries[i].item, entries[left].item, branch.depth)
   }
 }
@@ -99,20 +98,12 @@ proof fn split_keeps_cover(others: [Branch], branch: Branch, entries: [Entry], l
   claim branch.describes(entries, longest)
   claim covers(others + branch.halves(branch.left_size(entries)), entries, longest)
 
-  unfold covers(others + [branch], entries, longest)
   ones_come_last(branch, entries, longest)
   left = branch.left_size(entries)
   halves = branch.halves(left)
-  if halves.size == 2 {
-    prove halves[0].describes(entries[left..], longest)
-    prove entries[left..][halves[0].size..] == entries[branch.size..]
-    pushed(others, halves[0], entries[left..], longest)
-    prove halves[1].describes(entries, longest)
-    pushed(others + [halves[0]], halves[1], entries, longest)
-  } else {
-    prove halves[0].describes(entries, longest)
-    pushed(others, halves[0], entries, longest)
-  }
+
+  // The half that's queued first has the ones, if there are both kinds.
+  prove halves[0].describes(entries[if halves.size == 2 { left } else { 0 }..], longest)
 }
 
 // An item that ends at a branch is a prefix of all the others there, so it can only be the first.
@@ -124,15 +115,11 @@ proof fn end_keeps_cover(others: [Branch], branch: Branch, entries: [Entry], lon
   claim covers(others + [branch.past_end(has_ended)], entries[Int(has_ended)..], longest)
   claim leads_to(entries[0].item, others + [branch.past_end(has_ended)], entries[Int(has_ended)..])
 
-  unfold covers(others + [branch], entries, longest)
   prove every i in 1..branch.size { entries[i].item.size > branch.min_length } by {
-    prove entries[0].item < entries[i].item
     bits.prefix_sorts_first(entries[i].item, entries[0].item)
   }
 
   rest = entries[Int(has_ended)..]
-  prove branch.past_end(has_ended).describes(rest, longest)
-  prove rest[branch.past_end(has_ended).size..] == entries[branch.size..]
   pushed(others, branch.past_end(has_ended), rest, longest)
 }
 
@@ -141,6 +128,4 @@ proof fn pushed(others: [Branch], branch: Branch, entries: [Entry], longest: Int
     == (branch.describes(entries, longest)
       and covers(others, entries[branch.size..], longest)
       and leads_to(entries[branch.size - 1].item, others, entries[branch.size..]))
-
-  unfold covers(others + [branch], entries, longest)
 }

@@ -96,11 +96,7 @@ spec fn leading(code: [u8], count: Int) -> Int {
   }
 }
 
-proof fn leading_of_all(code: [u8]) {
-  claim leading(code, code.size) == big_endian(code)
-
-  prove every count in 0..code.size + 1 { leading(code, count) == big_endian(code[..count]) }
-}
+proof fn leading_of_all(code: [u8]) { claim leading(code, code.size) == big_endian(code) }
 
 // Adding 1 to a digit, and turning the 255s after it into zeros, adds 1 to the number.
 proof fn carried(before: [u8], after: [u8], at: Int) {

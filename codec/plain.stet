@@ -35,7 +35,6 @@ pub fn write(edit out: List<u8>, bag: Bag) {
   claim out == old out + form_of(bag.entries)
 
   for at, entry in bag.entries {
-    invariant out.size == old out.size + listed_size(bag.entries[..at])
     invariant out + form_of(bag.entries[at..]) == old out + form_of(bag.entries)
 
     spec start = out

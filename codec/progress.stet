@@ -229,7 +229,6 @@ proof fn first_branch(progress: Progress, popped: Progress, branch: Branch, entr
     and popped.goes_on_to(progress.item_step(entries), branch, entries)
 
   unfold progress.item_step(entries)
-  pushed(popped.pending, branch, entries, popped.longest)
   if not branch.can_end_an_item() {
     split_keeps_cover(popped.pending, branch, entries, popped.longest)
   } else if branch.size > 1 {

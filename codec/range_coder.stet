@@ -62,7 +62,6 @@ pub fn Encoder.finish(take self) -> List<u8> {
   point = carry_over(edit code, low + min_range - 1)
   code.push(u8(point / min_range))
   proof leading_of_all(code)
-  proof unfold leading(code, code.size + 6) 7
   code
 }
 
@@ -75,8 +74,6 @@ inline fn Encoder.narrow(edit self, offset: Size, width: Size) {
   var low = carry_over(edit @out, @low + offset), range = width
   while range < min_range {
     decreases full_range - range
-    invariant 0 <= low < full_range and 1 <= range <= full_range
-    invariant big_endian(@out) * full_range + low + range <= pow256(@out.size) * full_range
     invariant widened(big_endian(@out) * full_range + low, range, @out.size)
       == widened(before.low + offset, width, before.size)
 
@@ -102,7 +99,7 @@ fn add_carry(edit digits: [u8]) {
   }
 
   for at in reverse 0..digits.size {
-    invariant digits[..at] == (old digits)[..at]
+    // The carry has turned a run of 255s into zeros.
     invariant every i in at..digits.size { digits[i] == 0 and (old digits)[i] == 255 }
 
     digits[at] = digits[at] +% 1
@@ -138,11 +135,7 @@ pub fn Decoder.new(bytes: [u8]) -> Decoder fails Damaged {
   if bytes.is_empty() { fail :malformed }
 
   var offset = 0
-  for at in 0..window_bytes {
-    invariant offset == leading(bytes, at) and 0 <= offset < 1 << (8 * at)
-
-    offset = offset * 256 + (bytes.get(at) else 0)
-  }
+  for at in 0..window_bytes { offset = offset * 256 + (bytes.get(at) else 0) }
 
   Decoder { bytes, position: window_bytes, offset, range: full_range }
 }

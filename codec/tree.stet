@@ -387,9 +387,7 @@ fn Reader.read_item(edit self) fails Damaged {
 
   loop {
     decreases steps_to_longest(@walk.pending, @walk.longest)
-    invariant not @walk.pending.is_empty() and @remaining() == (old self).remaining()
     invariant @decoder.bytes == old @decoder.bytes and @tails.rest == old @tails.rest
-    invariant if (old self).is_in_order() { @is_in_order() }
     invariant every item: [u8] {
       if @admits(item) { (old self).admits(item) }
     }
