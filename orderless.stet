@@ -66,7 +66,8 @@ pub fn encode_counts(take entries: List<Entry>) -> List<u8> fails CountOverflow 
   encode_bag(Bag.of(entries))
 }
 
-// The packed bytes begin with a varint, which is twice the count of items, plus 1 for a tree.
+// Whether `packed` is the bag in either form. It begins with a varint, which is twice the count of
+// items, plus 1 for a tree.
 pub spec fn is_packing_of(packed: [u8], items: Bag) -> Bool {
   opaque
 
@@ -207,6 +208,7 @@ pub spec fn Reader.is_past(self, item: [u8]) -> Bool {
   }
 }
 
+// What an earlier call failed with, if one did.
 pub spec fn Reader.failure(self) -> Damaged? {
   if @body is :failed(damage) { damage } else { none }
 }

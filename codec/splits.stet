@@ -20,6 +20,7 @@ pub fn Splits.new() -> Splits {
   Splits { is_lopsided: Flag.new(), lopsided_minority: Number.new() }
 }
 
+// What writing a split does to the odds and the interval.
 pub spec fn Splits.coded(self, interval: Interval, size: Size, left: Size) -> Coded<Splits> {
   opaque
 
@@ -107,18 +108,46 @@ pub fn Splits.read(edit self, edit decoder: Decoder, size: Size) -> Size fails D
     }
   }
 
-  if size <= max_exact_size {
-    prove exact_odds[size].weights.size == size + 1
-    return exact_odds[size].read(edit decoder)
+  // This step saves a long search.
+  prove every written: Size {
+    if written <= size and @coded(decoder.interval(), size, written).interval.holds(decoder.bytes) {
+      if size <= max_exact_size {
+        decoder.is_before(share_of(exact_odds[size].weights, written))
+      } else {
+        @minority_coded(decoder.interval(), size, min(written, size - written)).interval
+          .holds(decoder.bytes)
+      }
+    }
   }
 
-  minority = if @is_lopsided.read(edit decoder) {
+  if size <= max_exact_size { return exact_odds[size].read(edit decoder) }
+  minority = @read_minority(edit decoder, size)
+  if 2 * minority < size and decoder.bits(1) == 1 { size - minority } else { minority }
+}
+
+inline fn Splits.read_minority(edit self, edit decoder: Decoder, size: Size) -> Size fails Damaged {
+  require size > max_exact_size
+
+  claim never panics
+  claim decoder.bytes == old decoder.bytes
+  claim if succeeds { result <= size / 2 }
+  claim every written: Size {
+    if written <= size / 2 {
+      coded = (old self).minority_coded((old decoder).interval(), size, written)
+      if coded.interval.holds(decoder.bytes) {
+        succeeds
+          and result == written
+          and self == coded.model
+          and decoder.interval() == coded.interval
+      }
+    }
+  }
+
+  if @is_lopsided.read(edit decoder) {
     @lopsided_minority.read(edit decoder, 0, least_usual_minority(size) - 1)
   } else {
     size / 2 - near_even_odds(size).read(edit decoder)
   }
-
-  if 2 * minority < size and decoder.bits(1) == 1 { size - minority } else { minority }
 }
 
 // This is about four standard deviations below an even split.

@@ -129,7 +129,7 @@ fn Summary.write(self, edit encoder: Encoder, total: Count) {
 }
 
 // A split takes at least a bit. It adds at most one branch and two places for an item to end, so a
-// coded byte can't tell more items apart than this.
+// coded byte can't tell more items apart than this, as `true_bags_are_within_the_limit` proves.
 const max_items_per_coded_byte = 32
 
 fn Summary.read(edit decoder: Decoder, total: Count, coded_size: Size) -> Summary fails Damaged {
@@ -437,6 +437,8 @@ inline fn Reader.read_branch(edit self) -> Bool fails Damaged {
   }
 
   branch = @walk.pending.pop() else never
+
+  // If the Writer wrote these bytes, the steps below follow it through the same branch.
   spec popped = @progress()
   prove every entries: [Entry] {
     if (old self).is_before_item(entries) {
@@ -461,7 +463,6 @@ inline fn Reader.read_branch(edit self) -> Bool fails Damaged {
   if branch.can_end_an_item() {
     has_ended = @walk.ends[branch.end_context()].read(edit @decoder)
     @walk.pass_end(branch, has_ended)
-    prove @progress().pending == popped.after_end(branch, has_ended).pending
     prove every entries: [Entry] {
       if (old self).is_before_item(entries) {
         has_ended == (entries[0].item.size == branch.min_length)
