@@ -121,3 +121,13 @@ test "a tree's exact bytes" {
   items: List<List<u8>> = ["tea", "ten", "to", "tea", "", "t", "inn", "in", "tea"]
   expect codec.hex(encode(items)) == "1310c38db800bdaed041370364b3863e188f6e"
 }
+
+test "each failure says what was wrong, and names any limit" {
+  too_many = TooManyItems { claimed: 3, max_items: 2 }
+  expect "{too_many}" == "the bytes claim 3 items, but max_items is 2"
+  expect "{TooManyBytes { max_bytes: 4 }}" == "the items add up to more than max_bytes, which is 4"
+  expect "{CountOverflow {}}" == "the counts add up to more than 9223372036854775807"
+  expect "{Damaged.truncated}" == "the packed bytes end too soon"
+  expect "{Damaged.malformed}" == "the packed bytes don't describe a sorted bag of items"
+  expect "{Damaged.trailing_bytes}" == "there are more bytes after the last item"
+}
