@@ -84,6 +84,10 @@ fn encode_bag(items: Bag) -> List<u8> {
   spec plain_size = plain_header.size + bag.listed_size(items.entries)
   claim is_packing_of(result, items)
   claim result.size <= plain_size
+  claim if items.total > 0 {
+    result.size <= leb128.encoding(2 * items.total + 1).size + tree.form_size(items)
+  }
+
   claim if result.size == plain_size { result == plain_header + plain.form_of(items.entries) }
 
   header = 2 * u64(items.total)

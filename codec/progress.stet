@@ -182,9 +182,22 @@ spec fn start_of(bag: Bag) -> Progress {
   Walk.new(summary).progress(summary.interval(bag.total))
 }
 
+pub spec fn form_size(bag: Bag) -> Int {
+  opaque
+
+  require bag.total > 0
+
+  ending = start_of(bag).ending(bag.entries)
+  coded_size = ending.interval.size + 1
+  leb128.encoding(coded_size).size + coded_size + ending.tails.size
+}
+
 // Whether `bytes` are the tree form of the bag: a length, that many coded bytes, and the tails.
 pub spec fn is_form_of(bytes: [u8], bag: Bag) -> Bool {
   opaque
+
+  claim if result { bag.total > 0 and bytes.size == form_size(bag) }
+
   if bag.total == 0 { return false }
   ending = start_of(bag).ending(bag.entries)
   coded_size = ending.interval.size + 1

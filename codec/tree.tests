@@ -81,6 +81,17 @@ test "a few bytes can't claim to tell trillions of items apart" {
   expect Reader.new(Input { rest: bytes }, 1 << 50) fails :malformed
 }
 
+test "a coded byte may claim to tell 32 items apart, and no more" {
+  for distinct in 1..1000 {
+    bytes = forged(Summary { distinct, repeats: 0, shortest: 8, longest: 8 }, [])
+    if distinct <= 32 * Int(bytes[0]) {
+      expect Reader.new(Input { rest: bytes }, distinct) succeeds
+    } else {
+      expect Reader.new(Input { rest: bytes }, distinct) fails :malformed
+    }
+  }
+}
+
 test "a tree of no items is refused" {
   expect Reader.new(Input { rest: [1, 0] }, 0) fails :malformed
 }
