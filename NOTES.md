@@ -13,6 +13,9 @@
 4. I don't pay for an order, and never get more bytes than the plain sorted form takes.
 5. Bytes that claim more items than my limit are refused before any item is unpacked.
 6. No bytes, however damaged, crash or hang the program that reads them.
+7. Bytes that I packed are only refused if they're really beyond a limit that I gave.
+8. Packing doesn't crash or hang, whatever the items are.
+9. Bytes that I stored go on opening, and the same items go on giving those bytes, in every later version.
 
 ## Other rules
 - If the two forms are the same size, the plain one is used.

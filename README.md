@@ -38,7 +38,7 @@ Reading fails with `TooManyItems`, `TooManyBytes` or `Damaged`. `max_items` coun
 examples/demo.stet is a program to start from. Build it with `stet build examples/demo.stet -o tmp/demo`.
 
 ## Size and speed
-test/large_bags.stet measures these. The times are from one core, and encoding includes the sort.
+test/large_bags.stet measures these, and fails if a size changes. The times are from one core, and encoding includes the sort.
 
 | A million items | Their own bytes | Packed | Encode | Decode |
 |-|-:|-:|-:|-:|
@@ -51,14 +51,24 @@ test/large_bags.stet measures these. The times are from one core, and encoding i
 The first two are within 11 bytes of their own size less log2(n!) bits. For just a few items, the plain sorted form is usually smaller, and is used in place of the tree.
 
 ## What's proved
+These hold for both forms and for bags of any size, short of running out of memory. proved.stet states the laws that span several calls.
+
+Of bytes that came from `encode` or `encode_counts`:
+- `decode` returns exactly the items that were packed, in sorted order, each as many times as it was packed. A Reader returns each of them once, in sorted order, with its exact count.
+- They're never refused as `Damaged`. They're refused with `TooManyItems` just when there are more than `max_items` items. Otherwise `decode` fails with `TooManyBytes` just when the items' lengths add up to more than `max_bytes`.
 - Any two encodings of the same items, in any order or however their counts are divided among entries, are identical.
-- An encoding is never larger than the plain sorted form: the header, and each item after its length.
-- `decode` and `Reader.new` fail with `TooManyItems` exactly when the header claims more than `max_items`.
-- If `decode` succeeds, it returns just as many items as the header claims, within both limits. A Reader's counts never add up to more than the claim, and it only returns none once they've reached it.
-- No bytes can make `decode` or a Reader panic or loop forever, short of running out of memory.
+- An encoding is the smaller of the two forms, and is the plain one if they tie. So it's never larger than the header, and each item after its length.
+- Encoding never panics or loops forever. `encode_counts` fails just when the counts add up to more than an Int holds.
+
+Of any bytes at all:
+- `decode` and `Reader.new` fail with `TooManyItems` exactly when the header claims more than `max_items`, and do so before any item is unpacked.
+- If `decode` succeeds, it returns just as many items as the header claims, in sorted order and within both limits.
+- Each of a Reader's items sorts after the one before. Its counts never add up to more than the claim, and it only returns none once they've reached it. Once it has failed, it always gives the same failure.
+- Neither `decode` nor a Reader can panic or loop forever. That doesn't say how long they take.
 
 ## What's only tested
-- That decoding restores each item with its exact count, in sorted order, and that encoding never panics. These are tested on generated bags, on edge cases, and on a million items.
-- That the bytes follow FORMAT.md, against a slow encoder that shares no code with the package.
+- That the bytes follow FORMAT.md, and so that stored bytes go on opening. The proofs show that today's writer and reader agree, and would still pass if both changed together. The bytes are compared with a slow encoder that shares no code with the package, on generated bags, on counts of every width, and on single splits of up to 2^34 items, or 2^56 if they're lopsided. The sizes and hashes of eight large bags, including those above, are fixed in test/large_bags.stet.
 - That the order's bits are really saved.
-- That bytes which are cut short or have more after them are refused, and that changed ones are refused or still give a sorted bag.
+- That bytes which are cut short or have more after them are refused, and that a Reader returns only true entries from bytes that were cut short.
+- That damaged bytes only give `TooManyBytes` if the items read from them exceed the limit.
+- That a tree which claims far more different items than its bytes could tell apart is refused at once.
