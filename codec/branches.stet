@@ -118,9 +118,6 @@ proof fn end_keeps_cover(others: [Branch], branch: Branch, entries: [Entry], lon
   prove every i in 1..branch.size { entries[i].item.size > branch.min_length } by {
     bits.prefix_sorts_first(entries[i].item, entries[0].item)
   }
-
-  rest = entries[Int(has_ended)..]
-  pushed(others, branch.past_end(has_ended), rest, longest)
 }
 
 proof fn pushed(others: [Branch], branch: Branch, entries: [Entry], longest: Int) {
