@@ -60,7 +60,9 @@ pub fn encode_counts(take entries: List<Entry>) -> List<u8> fails CountOverflow 
   claim terminates
   claim fails == ((old entries).sum(entry => entry.count) > Int.max_value())
   claim if succeeds {
-    Bag.of(old entries) returns items and is_packing_of(result, items)
+    Bag.of(old entries) returns items
+      and is_packing_of(result, items)
+      and is_smallest(result, items)
   }
 
   encode_bag(Bag.of(entries))
@@ -79,16 +81,18 @@ pub spec fn is_packing_of(packed: [u8], items: Bag) -> Bool {
     or (packed.starts_with(tree_header) and tree.is_form_of(packed[tree_header.size..], items))
 }
 
-fn encode_bag(items: Bag) -> List<u8> {
-  spec plain_header = leb128.encoding(2 * items.total)
-  spec plain_size = plain_header.size + bag.listed_size(items.entries)
-  claim is_packing_of(result, items)
-  claim result.size <= plain_size
-  claim if items.total > 0 {
-    result.size <= leb128.encoding(2 * items.total + 1).size + tree.form_size(items)
-  }
+// Whether neither form of the bag is smaller than `packed`, which is the plain one if that ties.
+pub spec fn is_smallest(packed: [u8], items: Bag) -> Bool {
+  plain_header = leb128.encoding(2 * items.total)
+  tree_header = leb128.encoding(2 * items.total + 1)
+  plain_size = plain_header.size + bag.listed_size(items.entries)
+  packed.size <= plain_size
+    and (packed.size < plain_size or packed == plain_header + plain.form_of(items.entries))
+    and (items.total == 0 or packed.size <= tree_header.size + tree.form_size(items))
+}
 
-  claim if result.size == plain_size { result == plain_header + plain.form_of(items.entries) }
+fn encode_bag(items: Bag) -> List<u8> {
+  claim is_packing_of(result, items) and is_smallest(result, items)
 
   header = 2 * u64(items.total)
   var out = List<u8>()
