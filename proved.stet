@@ -92,6 +92,22 @@ pub proof fn order_is_ignored(a: [List<u8>], b: [List<u8>]) {
   only_counts_matter(a.map(item => Entry { item }), b.map(item => Entry { item }))
 }
 
+// So what's claimed of the bytes from `encode_counts` holds for those from `encode` too.
+pub proof fn counts_stand_for_repeats(items: [List<u8>], entries: List<Entry>) {
+  require every item: [u8] { items.count_of(item) == count_of(entries, item) }
+
+  claim if orderless.encode(items) returns listed {
+    if orderless.encode_counts(entries) returns counted { listed == counted }
+  }
+
+  singles = items.map(item => Entry { item })
+  prove every item: [u8] { count_of(singles, item) == count_of(entries, item) } by {
+    each_counts_once(items, item)
+  }
+
+  only_counts_matter(singles, entries)
+}
+
 pub proof fn never_larger_than_a_list(items: [List<u8>]) {
   claim orderless.encode(items).size
     <= leb128.encoding(2 * items.size).size
