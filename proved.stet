@@ -100,12 +100,7 @@ pub proof fn counts_stand_for_repeats(items: [List<u8>], entries: List<Entry>) {
     if orderless.encode_counts(entries) returns counted { listed == counted }
   }
 
-  singles = items.map(item => Entry { item })
-  prove every item: [u8] { count_of(singles, item) == count_of(entries, item) } by {
-    each_counts_once(items, item)
-  }
-
-  only_counts_matter(singles, entries)
+  only_counts_matter(items.map(item => Entry { item }), entries)
 }
 
 pub proof fn never_larger_than_a_list(items: [List<u8>]) {
