@@ -110,8 +110,8 @@ fn encode_bag(items: Bag) -> List<u8> {
 
 // Returns all the items in sorted order, each as many times as it was packed.
 //
-// A few bytes can stand for many long items. So for untrusted input, either pass `max_bytes`, which
-// limits the sum of the items' lengths, or use a Reader.
+// A few bytes can stand for many long items. So for untrusted input, pass `max_bytes`, which limits
+// the sum of the items' lengths. Empty items take memory too, and only `max_items` limits those.
 pub fn decode(
   packed: [u8],
   max_items: Count,
@@ -184,7 +184,8 @@ fn push_copies(edit items: List<List<u8>>, take entry: OwnedEntry) {
   items.push(take entry.item)  // The last one needs no copy.
 }
 
-// Streams the items back in sorted order, and holds only one at a time.
+// Streams the items back in sorted order, and holds only one at a time. It has no limit on their
+// bytes, so for untrusted input, add up their sizes and stop at a limit of your own.
 //
 //     for entry in orderless.Reader.new(packed, max_items: 1_000_000) { … }
 pub type Reader {
@@ -255,7 +256,8 @@ pub fn Reader.new(packed: [u8], max_items: Count) -> Reader fails TooManyItems |
 
 pub Reader is Iterator {
   // Returns the next different item with its count, or none after the last. Damage may only be
-  // found after some items have been returned. Once a call has failed, all the later ones do too.
+  // found after some items have been returned, or after them all. Once a call has failed, all the
+  // later ones do too.
   fn next(edit self) -> OwnedEntry? fails Damaged {
     claim never panics
     claim terminates

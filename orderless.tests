@@ -42,6 +42,21 @@ test "the limits count repeats, and allow exactly what they say" {
   expect decode(packed, max_items: 3, max_bytes: 4) fails TooManyBytes { max_bytes: 4 }
 }
 
+test "only max_items limits empty items" {
+  packed = encode_counts([Entry { item: "", count: 1000 }])
+  expect decode(packed, max_items: 1000, max_bytes: 0).size == 1000
+  expect decode(packed, max_items: 999, max_bytes: 0) fails TooManyItems { .. }
+}
+
+test "a reader checks the end of the bytes when it's asked for an item after the last" {
+  count = each(1, 100)  // These take the plain form and the tree.
+  packed = encode_counts([Entry { item: "a", count }]) + [0]
+  var reader = Reader.new(packed, count)
+  expect reader.next() == OwnedEntry { item: "a", count }
+  expect reader.remaining == 0
+  expect reader.next() fails :trailing_bytes
+}
+
 test "a damaged plain form is refused" {
   expect decode([], no_limit) fails :truncated
   expect decode([4, 1, 'a', 2, 'b'], no_limit) fails :truncated
