@@ -57,19 +57,19 @@ test/large_bags.stet measures these, and fails if a size changes. The times are 
 The first two are within 11 bytes of their own size less log2(n!) bits. For just a few items, the plain sorted form is usually smaller, and is used in place of the tree.
 
 ## What's proved
-These hold for both forms and for bags of any size, short of running out of memory. proved.stet states the laws that span several calls.
+These hold for bags of any size, in the plain form or the tree, short of running out of memory. proved.stet states the laws that span several calls.
 
 Of bytes that came from `encode` or `encode_counts`:
 - `decode` returns exactly the items that were packed, in sorted order, each as many times as it was packed. A Reader returns each of them once, in sorted order, with its exact count.
 - They're never refused as `Damaged`. They're refused with `TooManyItems` just when there are more than `max_items` items. Otherwise `decode` fails with `TooManyBytes` just when the items' lengths add up to more than `max_bytes`.
-- Any two encodings of the same items, in any order or however their counts are divided among entries, are identical.
-- An encoding is the smaller of the two forms, and is the plain one if they tie. So it's never larger than the header, and each item after its length.
+- The same items give the same bytes from either function, in any order, and however their counts are divided among entries.
+- An encoding is the smaller of the two forms, and is the plain one if they tie. So it's never larger than a list that has a count, and then each item after its length.
 - Encoding never panics or loops forever. `encode_counts` fails just when the counts add up to more than an Int holds.
 
 Of any bytes at all:
-- `decode` and `Reader.new` fail with `TooManyItems` exactly when the header claims more than `max_items`, and do so before any item is unpacked.
+- `decode` and `Reader.new` fail with `TooManyItems` exactly when the header, which is the count at the start of the bytes, claims more than `max_items`, and do so before any item is unpacked.
 - If `decode` succeeds, it returns just as many items as the header claims, in sorted order and within both limits.
-- Each of a Reader's items sorts after the one before. Its counts never add up to more than the claim, and it only returns none once they've reached it. Once it has failed, it always gives the same failure.
+- Each of a Reader's items sorts after the one before. Its counts never add up to more than the header claims, and it only returns none once they've reached that. Once it has failed, it always gives the same failure.
 - Neither `decode` nor a Reader can panic or loop forever. That doesn't say how long they take.
 
 ## What's only tested
