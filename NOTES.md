@@ -5,7 +5,7 @@
 - **"The plain sorted form."** It's taken to be the count, and then each item after its length, with repeats written out.
 - **"Item count."** It's taken to include repeats, since those fill the memory of whoever lists the items.
 - **Damage.** The spec asks for no checksum, so there's none, and a changed byte can decode as other items.
-- **A limit on bytes.** The spec only asks for a limit on items. So `decode` has no limit on bytes unless it's given one, and a Reader leaves that to its caller. Should both require one?
+- **A limit on bytes.** The spec only asks for a limit on items. `decode` requires one on bytes too, but a Reader still leaves that to its caller.
 
 ## Rules that must always hold
 1. I get back every item that I packed, exactly as many times as I packed it, and nothing else.

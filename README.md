@@ -30,13 +30,13 @@ fn main() {
 |-|-|
 | `encode(items)` | Packs a list of byte strings. |
 | `encode_counts(entries)` | Packs borrowed items with their counts. It fails with `CountOverflow` if those add up to more than an Int holds. |
-| `decode(packed, max_items, max_bytes)` | Returns every item in sorted order, with its repeats. `max_bytes` is optional, and limits the sum of their lengths. |
+| `decode(packed, max_items, max_bytes)` | Returns every item in sorted order, with its repeats. `max_bytes` limits the sum of their lengths. |
 | `Reader.new(packed, max_items)` | Streams each different item once, with its count, in sorted order. Its `remaining` is how many are still to come, counting repeats. |
 
 Reading fails with `TooManyItems`, `TooManyBytes` or `Damaged`. `max_items` counts repeats.
 
 **Untrusted input.** A megabyte can stand for hundreds of gigabytes of items.
-- Give `decode` both limits. Empty items take memory too, and only `max_items` limits those.
+- `decode` requires both limits. Empty items take memory too, and only `max_items` limits those.
 - A Reader holds one item at a time, but takes time for every byte that it returns. So add up the items' sizes as you read, and stop at a limit of your own.
 
 **Damage.** There's no checksum, and a changed byte often decodes as other items with no failure. So keep a checksum of your own if the bytes could be damaged. A Reader may return some items before it finds damage, and only checks the end of the bytes when it's asked for an item after the last. So read until it returns none, as `for` does.

@@ -1,12 +1,11 @@
 // Packs sets and bags of byte strings, spending nothing on their order.
 //
 //     packed = orderless.encode(ids)
-//     sorted_ids = orderless.decode(packed, max_items: 1_000_000)
+//     sorted_ids = orderless.decode(packed, max_items: 1_000_000, max_bytes: 16_000_000)
 
 pub module
 
 import leb128
-import system
 import ./codec/bag { after_first, bytes_in, is_first, listed, repeated }
 import ./codec/plain
 import ./codec/tree
@@ -110,13 +109,10 @@ fn encode_bag(items: Bag) -> List<u8> {
 
 // Returns all the items in sorted order, each as many times as it was packed.
 //
-// A few bytes can stand for many long items. So for untrusted input, pass `max_bytes`, which limits
-// the sum of the items' lengths. Empty items take memory too, and only `max_items` limits those.
-pub fn decode(
-  packed: [u8],
-  max_items: Count,
-  max_bytes: Size = system.default_decode_limit,
-) -> List<List<u8>> fails TooManyItems | TooManyBytes | Damaged {
+// A few bytes can stand for many long items, so `max_bytes` limits the sum of their lengths,
+// counting every copy. Empty items take memory too, and only `max_items` limits those.
+pub fn decode(packed: [u8], max_items: Count, max_bytes: Size) -> List<List<u8>>
+    fails TooManyItems | TooManyBytes | Damaged {
   claim never panics
   claim terminates
   claim (fails TooManyItems) == (claimed_count(packed) is some(count) and count > max_items)

@@ -3,6 +3,7 @@ import random
 import ./codec/samples { Piece }
 
 const no_limit = Int.max_value()
+const any_size = Size.largest()
 
 test "the plain form, worked by hand" {
   expect encode([]) == [0]
@@ -10,7 +11,7 @@ test "the plain form, worked by hand" {
 }
 
 test "decoding gives the items in sorted order" (items: List<List<u8>>) {
-  expect decode(encode(items), items.size) == items.sorted()
+  expect decode(encode(items), items.size, any_size) == items.sorted()
 }
 
 test "any order gives the same bytes" (items: List<List<u8>>, seed: u64) {
@@ -38,7 +39,7 @@ test "a reader gives each item once, with its count" {
 test "the limits count repeats, and allow exactly what they say" {
   packed = encode(["ab", "ab", "c"])
   expect decode(packed, max_items: 3, max_bytes: 5).size == 3
-  expect decode(packed, max_items: 2) fails TooManyItems { claimed: 3, max_items: 2 }
+  expect decode(packed, max_items: 2, max_bytes: 5) fails TooManyItems { claimed: 3, max_items: 2 }
   expect decode(packed, max_items: 3, max_bytes: 4) fails TooManyBytes { max_bytes: 4 }
 }
 
@@ -58,11 +59,11 @@ test "a reader checks the end of the bytes when it's asked for an item after the
 }
 
 test "a damaged plain form is refused" {
-  expect decode([], no_limit) fails :truncated
-  expect decode([4, 1, 'a', 2, 'b'], no_limit) fails :truncated
-  expect decode([4, 1, 'b', 1, 'a'], no_limit) fails :malformed
-  expect decode([2, 1, 'a', 0], no_limit) fails :trailing_bytes
-  expect decode([u8(0xff); 11], no_limit) fails :malformed
+  expect decode([], no_limit, any_size) fails :truncated
+  expect decode([4, 1, 'a', 2, 'b'], no_limit, any_size) fails :truncated
+  expect decode([4, 1, 'b', 1, 'a'], no_limit, any_size) fails :malformed
+  expect decode([2, 1, 'a', 0], no_limit, any_size) fails :trailing_bytes
+  expect decode([u8(0xff); 11], no_limit, any_size) fails :malformed
 }
 
 test "a reader that has failed goes on failing" {
@@ -73,7 +74,7 @@ test "a reader that has failed goes on failing" {
 
 test "bags with many repeats and prefixes come back" (words: List<List<Piece>>) {
   items = words.map(word => samples.item(word))
-  expect decode(encode(items), items.size) == items.sorted()
+  expect decode(encode(items), items.size, any_size) == items.sorted()
 }
 
 fn is_tree(packed: [u8]) -> Bool { packed[0] % 2 == 1 }
@@ -94,7 +95,7 @@ test "a huge count takes a few bytes, and isn't unpacked beyond the limits" {
   packed = encode_counts([Entry { item: "abc", count: no_limit }])
   expect packed.size < 32
   expect Reader.new(packed, no_limit).list() == [OwnedEntry { item: "abc", count: no_limit }]
-  expect decode(packed, 1000) fails TooManyItems { claimed: no_limit, max_items: 1000 }
+  expect decode(packed, 1000, any_size) fails TooManyItems { claimed: no_limit, max_items: 1000 }
   expect decode(packed, no_limit, max_bytes: 1000) fails TooManyBytes { max_bytes: 1000 }
 }
 
@@ -109,7 +110,7 @@ test "random identifiers pay nothing for their order" {
   items = samples.random_items(each(10, 100, 1000, 20_000), each(8, 32))
   packed = encode(items)
   expect F64(packed.size) <= size_without_order(items) + 10.0
-  expect decode(packed, items.size) == items.sorted()
+  expect decode(packed, items.size, any_size) == items.sorted()
 }
 
 test "items that aren't random don't pay for their order either" {
@@ -117,7 +118,7 @@ test "items that aren't random don't pay for their order either" {
   items = List.filled_by(3000, i => concat([prefix, (i * stride).zero_pad(8)]))
   packed = encode(items)
   expect F64(packed.size) <= size_without_order(items)
-  expect decode(packed, items.size) == items
+  expect decode(packed, items.size, any_size) == items
 }
 
 test "a mix of two lengths costs about a bit an item" {

@@ -5,7 +5,7 @@ import orderless
 fn main() {
   ids = List.filled_by(10_000, _ => Random.bytes(8))
   packed_ids = orderless.encode(ids)
-  restored = orderless.decode(packed_ids, max_items: 10_000)
+  restored = orderless.decode(packed_ids, max_items: 10_000, max_bytes: 80_000)
   Console.print("{restored.size} ids: {8 * ids.size} bytes end to end, {packed_ids.size} packed")
 
   // Entries borrow their items, so the words aren't copied.
@@ -15,7 +15,7 @@ fn main() {
     Console.print("{entry.count} x {entry.item.utf8_lossy()}")
   }
 
-  _ = orderless.decode(packed_ids, max_items: 100) catch refusal {
+  _ = orderless.decode(packed_ids, max_items: 100, max_bytes: 800) catch refusal {
     Console.print("refused: {refusal}")
   }
 }

@@ -61,13 +61,14 @@ fn random_bytes(edit rng: random.Rng, length: Size) -> List<u8> {
 
 // Prints a line of sizes and times, and one for each thing that's wrong.
 fn check(name: Str, items: [List<u8>], expected: Fingerprint) -> Bool {
+  own_size = items.sum(item => item.size)
   started = Clock.monotonic()
   packed = orderless.encode(items)
   encoded = Clock.monotonic()
-  restored = orderless.decode(packed, max_items: items.size)
+  restored = orderless.decode(packed, max_items: items.size, max_bytes: own_size)
   decoded = Clock.monotonic()
 
-  sizes = "{items.sum(item => item.size).with_commas()} -> {packed.size.with_commas()} bytes"
+  sizes = "{own_size.with_commas()} -> {packed.size.with_commas()} bytes"
   times = "encode {(encoded - started).ms()} ms, decode {(decoded - encoded).ms()} ms"
   Console.print("{name}: {sizes}, {times}")
 

@@ -5,6 +5,7 @@ import orderless { OwnedEntry, Reader }
 import ../codec/samples { Piece }
 
 const no_limit = Int.max_value()
+const any_size = Size.largest()
 
 // This is a tree with splits of every kind, repeats, prefixes and tails.
 fn sample() -> List<u8> {
@@ -39,13 +40,13 @@ test "bytes that are cut short give only true entries, and are then refused" {
   for size in 0..packed.size {
     (entries, _) = read_until_failure(packed[..size])
     expect entries == whole[..entries.size]
-    expect orderless.decode(packed[..size], no_limit) fails :truncated
+    expect orderless.decode(packed[..size], no_limit, any_size) fails :truncated
   }
 }
 
 test "an extra byte is refused" (words: List<List<Piece>>, extra: u8) {
   packed = orderless.encode(words.map(word => samples.item(word)))
-  expect orderless.decode(packed + [extra], no_limit) fails :trailing_bytes
+  expect orderless.decode(packed + [extra], no_limit, any_size) fails :trailing_bytes
 }
 
 test "any flipped bit is refused, or gives a sorted bag" {

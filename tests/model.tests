@@ -161,7 +161,7 @@ fn expect_agreement(items: [List<u8>]) {
   for item in items { counts.increment(item) }
   expected = packed(counts)
   expect orderless.encode(items) == expected
-  expect orderless.decode(expected, items.size) == items.sorted()
+  expect orderless.decode(expected, items.size, Size.largest()) == items.sorted()
 }
 
 // Item i is i's digits, and occurs `counts[i]` times.
