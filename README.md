@@ -20,7 +20,7 @@ fn main() {
     orderless.Entry { item: "fig" },
   ])
 
-  for entry in orderless.Reader.new(basket, max_items: 1000) {
+  for entry in orderless.Reader.new(basket, max_items: 1000, max_bytes: 100) {
     Console.print("{entry.count} x {entry.item.utf8_lossy()}")  // 1 x fig, then 500 x pear
   }
 }

@@ -137,7 +137,7 @@ pub fn decode(packed: [u8], max_items: Count, max_bytes: Size) -> List<List<u8>>
 
   spec var entries_read = 0
   var items = List<List<u8>>(), room = max_bytes
-  var reader = Reader.new(packed, max_items)
+  var reader = Reader.new(packed, max_items, max_bytes)
   while reader.next() is some(entry) {
     decreases reader.remaining
     invariant items.size + reader.remaining == claimed_count(packed)
@@ -183,9 +183,10 @@ fn push_copies(edit items: List<List<u8>>, take entry: OwnedEntry) {
 // Streams the items back in sorted order, and holds only one at a time. It has no limit on their
 // bytes, so for untrusted input, add up their sizes and stop at a limit of your own.
 //
-//     for entry in orderless.Reader.new(packed, max_items: 1_000_000) { … }
+//     for entry in orderless.Reader.new(packed, max_items: 1_000_000, max_bytes: 16_000_000) { … }
 pub type Reader {
   body: Body,
+  max_bytes: Size,
 
   // How many items are still to come, counting repeats.
   pub readonly remaining: Count,
@@ -223,7 +224,8 @@ spec fn claimed_count(packed: [u8]) -> Int? {
 }
 
 // Refuses bytes that claim more than `max_items` items, counting repeats.
-pub fn Reader.new(packed: [u8], max_items: Count) -> Reader fails TooManyItems | Damaged {
+pub fn Reader.new(packed: [u8], max_items: Count, max_bytes: Size) -> Reader
+    fails TooManyItems | Damaged {
   claim never panics
   claim (fails TooManyItems) == (claimed_count(packed) is some(count) and count > max_items)
   claim if succeeds {
@@ -247,14 +249,14 @@ pub fn Reader.new(packed: [u8], max_items: Count) -> Reader fails TooManyItems |
     :plain(plain.Reader { input, remaining: claimed })
   }
 
-  Reader { body, remaining: claimed }
+  Reader { body, max_bytes, remaining: claimed }
 }
 
 pub Reader is Iterator {
   // Returns the next different item with its count, or none after the last. Damage may only be
   // found after some items have been returned, or after them all. Once a call has failed, all the
   // later ones do too.
-  fn next(edit self) -> OwnedEntry? fails Damaged {
+  fn next(edit self) -> OwnedEntry? fails TooManyBytes | Damaged {
     claim never panics
     claim terminates
     claim if succeeds and result is none { old @remaining == 0 and @remaining == 0 }

@@ -27,7 +27,7 @@ test "counts stand for repeats" {
 
 test "a reader gives each item once, with its count" {
   packed = encode(["b", "a", "b"])
-  var reader = Reader.new(packed, 3)
+  var reader = Reader.new(packed, 3, any_size)
   expect reader.remaining == 3
   expect reader.next() == OwnedEntry { item: "a", count: 1 }
   expect reader.remaining == 2
@@ -52,7 +52,7 @@ test "only max_items limits empty items" {
 test "a reader checks the end of the bytes when it's asked for an item after the last" {
   count = each(1, 100)  // These take the plain form and the tree.
   packed = encode_counts([Entry { item: "a", count }]) + [0]
-  var reader = Reader.new(packed, count)
+  var reader = Reader.new(packed, count, any_size)
   expect reader.next() == OwnedEntry { item: "a", count }
   expect reader.remaining == 0
   expect reader.next() fails :trailing_bytes
@@ -67,7 +67,7 @@ test "a damaged plain form is refused" {
 }
 
 test "a reader that has failed goes on failing" {
-  var reader = Reader.new([6, 1, 'b', 1, 'a', 1, 'c'], 3)
+  var reader = Reader.new([6, 1, 'b', 1, 'a', 1, 'c'], 3, any_size)
   expect reader.next() fails :malformed
   expect reader.next() fails :malformed
 }
@@ -94,7 +94,8 @@ test "the tree is used just when it's smaller than the plain form" {
 test "a huge count takes a few bytes, and isn't unpacked beyond the limits" {
   packed = encode_counts([Entry { item: "abc", count: no_limit }])
   expect packed.size < 32
-  expect Reader.new(packed, no_limit).list() == [OwnedEntry { item: "abc", count: no_limit }]
+  expect Reader.new(packed, no_limit, any_size).list()
+    == [OwnedEntry { item: "abc", count: no_limit }]
   expect decode(packed, 1000, any_size) fails TooManyItems { claimed: no_limit, max_items: 1000 }
   expect decode(packed, no_limit, max_bytes: 1000) fails TooManyBytes { max_bytes: 1000 }
 }

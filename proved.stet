@@ -56,7 +56,7 @@ pub fn counts_come_back(entries: List<Entry>, max_items: Count) -> List<OwnedEnt
 
   packed = orderless.encode_counts(entries)
   spec expected = Bag.of(entries).entries catch _ { [] }
-  var reader = orderless.Reader.new(packed, max_items), found = List<OwnedEntry>()
+  var reader = orderless.Reader.new(packed, max_items, Size.largest()), found = List<OwnedEntry>()
   while reader.next() is some(entry) {
     decreases reader.remaining
     invariant found.size <= expected.size and reader.holds(expected[found.size..])

@@ -11,7 +11,7 @@ fn main() {
   // Entries borrow their items, so the words aren't copied.
   words = "to be or not to be".words().map(word => orderless.Entry { item: word })
   packed_words = orderless.encode_counts(words)
-  for entry in orderless.Reader.new(packed_words, max_items: 100) {
+  for entry in orderless.Reader.new(packed_words, max_items: 100, max_bytes: 1000) {
     Console.print("{entry.count} x {entry.item.utf8_lossy()}")
   }
 

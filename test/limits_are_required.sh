@@ -15,4 +15,5 @@ expect_refusal() {
 }
 
 expect_refusal decode
+expect_refusal Reader.new
 exit $status

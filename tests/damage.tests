@@ -17,7 +17,7 @@ fn sample() -> List<u8> {
 fn read_until_failure(packed: [u8]) -> (List<OwnedEntry>, Bool) {
   var entries = List<OwnedEntry>()
   {
-    for entry in Reader.new(packed, no_limit) { entries.push(entry) }
+    for entry in Reader.new(packed, no_limit, any_size) { entries.push(entry) }
   } catch orderless.Damaged(_) {
     return (entries, true)
   }
@@ -30,13 +30,13 @@ fn expect_refusal_or_sorted_bag(packed: [u8]) {
   for i in 1..entries.size { expect entries[i - 1].item < entries[i].item }
   expect entries.all(entry => entry.count > 0)
   if not has_failed {
-    expect entries.sum(entry => entry.count) == Reader.new(packed, no_limit).remaining
+    expect entries.sum(entry => entry.count) == Reader.new(packed, no_limit, any_size).remaining
   }
 }
 
 test "bytes that are cut short give only true entries, and are then refused" {
   packed = each(sample(), orderless.encode(["a", "b", "b", "c"]))
-  whole = Reader.new(packed, no_limit).list()
+  whole = Reader.new(packed, no_limit, any_size).list()
   for size in 0..packed.size {
     (entries, _) = read_until_failure(packed[..size])
     expect entries == whole[..entries.size]

@@ -170,7 +170,8 @@ fn expect_counts_agree(counts: [Int]) {
   expected = packed(Map.of(entries, entry => (entry.item, entry.count)))
   borrowed = entries.map(entry => Entry { item: entry.item, count: entry.count })
   expect orderless.encode_counts(borrowed) == expected
-  expect Reader.new(expected, counts.sum()).list() == entries.sorted_by(entry => entry.item[..])
+  reader = Reader.new(expected, counts.sum(), Size.largest())
+  expect reader.list() == entries.sorted_by(entry => entry.item[..])
 }
 
 test "any items are packed as the format says" (items: List<List<u8>>) { expect_agreement(items) }
