@@ -35,10 +35,19 @@ proof fn each_counts_once(items: [List<u8>], counted: [u8]) {
 }
 
 // A Reader returns each item that was packed once, in sorted order, with the sum of its counts.
-pub fn counts_come_back(entries: List<Entry>, max_items: Count) -> List<OwnedEntry> {
+// It only refuses them if they're beyond a limit.
+pub fn counts_come_back(
+  entries: List<Entry>,
+  max_items: Count,
+  max_bytes: Size,
+) -> List<OwnedEntry> {
+  spec expected = Bag.of(entries).entries catch _ { [] }
+
   claim never panics
   claim terminates
-  claim succeeds == (entries.sum(entry => entry.count) <= max_items)
+  claim succeeds
+    == (entries.sum(entry => entry.count) <= max_items
+      and expected.sum(entry => entry.item.size) <= max_bytes)
   claim if succeeds {
     every i in 1..result.size { result[i - 1].item < result[i].item }
   }
@@ -55,16 +64,64 @@ pub fn counts_come_back(entries: List<Entry>, max_items: Count) -> List<OwnedEnt
   }
 
   packed = orderless.encode_counts(entries)
-  spec expected = Bag.of(entries).entries catch _ { [] }
-  var reader = orderless.Reader.new(packed, max_items, Size.largest()), found = List<OwnedEntry>()
+  var reader = orderless.Reader.new(packed, max_items, max_bytes), found = List<OwnedEntry>()
   while reader.next() is some(entry) {
     decreases reader.remaining
-    invariant found.size <= expected.size and reader.holds(expected[found.size..])
-    invariant every i, each in found {
-      each.item == expected[i].item and each.count == expected[i].count
-    }
+    invariant is_start_of(found, expected) and reader.holds(expected[found.size..])
 
     found.push(entry)
+  }
+
+  found
+}
+
+// Of bytes that were packed, a Reader returns every entry before the one that goes over the limit.
+pub fn entries_that_fit_come_back(
+  entries: List<Entry>,
+  max_items: Count,
+  max_bytes: Size,
+) -> List<OwnedEntry> {
+  spec expected = Bag.of(entries).entries catch _ { [] }
+
+  claim never panics
+  claim terminates
+  claim succeeds == (entries.sum(entry => entry.count) <= max_items)
+  claim if succeeds { is_start_of(result, expected) }
+  claim if succeeds and result.size < expected.size {
+    result.sum(entry => entry.item.size) + expected[result.size].item.size > max_bytes
+  }
+
+  packed = orderless.encode_counts(entries)
+  var reader = orderless.Reader.new(packed, max_items, max_bytes), found = List<OwnedEntry>()
+  while (reader.next() catch TooManyBytes(_) { none }) is some(entry) {
+    decreases reader.remaining
+    invariant is_start_of(found, expected) and reader.holds(expected[found.size..])
+
+    found.push(entry)
+  }
+
+  found
+}
+
+spec fn is_start_of(found: [OwnedEntry], entries: [Entry]) -> Bool {
+  found.size <= entries.size and every i, each in found {
+    each.item == entries[i].item and each.count == entries[i].count
+  }
+}
+
+// Whatever the bytes are, all that a Reader returns is within the limit, even if its caller carries
+// on after a failure.
+pub fn never_more_than_max_bytes(
+  packed: [u8],
+  max_items: Count,
+  max_bytes: Size,
+  calls: Size,
+) -> List<OwnedEntry> {
+  claim if succeeds { result.sum(entry => entry.item.size) <= max_bytes }
+
+  var reader = orderless.Reader.new(packed, max_items, max_bytes), found = List<OwnedEntry>()
+  for _ in 0..calls {
+    if (reader.next() catch _ { none }) is some(entry) { found.push(entry) }
   }
 
   found

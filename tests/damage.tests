@@ -79,6 +79,59 @@ test "from damaged bytes too, max_bytes only refuses items that exceed it" {
   }
 }
 
+// Reads the bytes with and without the limit, until well after either reader has stopped.
+fn expect_same_until_over(packed: [u8], max_bytes: Size) {
+  var unlimited = Reader.new(packed, no_limit, any_size) catch orderless.Damaged(damage) {
+    expect Reader.new(packed, no_limit, max_bytes) fails orderless.Damaged(same) and same == damage
+    return
+  }
+
+  var reader = Reader.new(packed, no_limit, max_bytes), size = 0
+  loop {
+    remaining = unlimited.remaining
+    found = unlimited.next() catch orderless.Damaged(damage) {
+      for _ in 0..3 {
+        expect reader.next() fails orderless.Damaged(same) and same == damage
+      }
+
+      expect reader.remaining == remaining
+      return
+    }
+
+    if found is some(entry) { size += entry.item.size }
+    if size > max_bytes {
+      for _ in 0..3 {
+        expect reader.next() fails orderless.TooManyBytes(refusal)
+          and refusal.max_bytes == max_bytes
+      }
+
+      expect reader.remaining == remaining
+      return
+    }
+
+    expect reader.next() == found
+    if found is none { return }
+  }
+}
+
+test "max_bytes changes none of a reader's answers, even damage, until a whole entry goes over it" (
+  words: List<List<Piece>>,
+  flipped_bit: Size?,
+  max_bytes: u8,
+) {
+  var packed = orderless.encode(words.map(word => samples.item(word)))
+  if flipped_bit is some(bit) { packed[bit / 8 % packed.size] ^= u8(1) << (bit % 8) }
+  expect_same_until_over(packed, max_bytes)
+}
+
+test "a reader with no room left still reports damage in the next entry" {
+  packed = each(sample(), orderless.encode(["a", "bc", "bc", "def"]))
+  for size in 0..packed.size {
+    (entries, _) = read_until_failure(packed[..size])
+    expect_same_until_over(packed[..size], entries.sum(entry => entry.item.size))
+  }
+}
+
 test "a made-up tree is refused, or gives a sorted bag" (
   header: u64,
   coded: List<u8>,
