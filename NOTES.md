@@ -5,7 +5,6 @@
 - **"The plain sorted form."** It's taken to be the count, and then each item after its length, with repeats written out.
 - **"Item count."** It's taken to include repeats, since those fill the memory of whoever lists the items.
 - **Damage.** The spec asks for no checksum, so there's none, and a changed byte can decode as other items.
-- **A limit on bytes.** The spec only asks for a limit on items. `decode` requires one on bytes too, but a Reader still leaves that to its caller.
 
 ## Rules that must always hold
 1. I get back every item that I packed, exactly as many times as I packed it, and nothing else.
@@ -14,13 +13,14 @@
 4. I don't pay for an order, and never get more bytes than the plain sorted form takes.
 5. Bytes that claim more items than my limit are refused before any item is unpacked.
 6. No bytes, however damaged, crash or hang the program that reads them.
-7. Bytes that I packed are only refused if they're really beyond a limit that I gave.
+7. Bytes that I packed are only refused if they're really beyond a limit that I gave, and a Reader first gives me every entry before the one that goes over my limit on bytes.
 8. Packing doesn't crash or hang, whatever the items are.
 9. Bytes that I stored go on opening, and the same items go on giving those bytes, in every later version.
+10. Whatever the bytes are, neither `decode` nor a Reader, over all its calls, hands me more bytes of items than my limit.
+11. A Reader that has failed, for either reason, gives that same failure from then on.
 
 ## Other rules
 - If the two forms are the same size, the plain one is used.
 - An entry whose count is 0 is left out, as if it hadn't been given.
 - A reader accepts some bytes that the writer wouldn't produce, such as a plain form where a tree is smaller. So only compare bags by bytes that came from `encode` or `encode_counts`.
 - From bytes that were cut short, a Reader returns only true entries before it fails.
-- A Reader that has failed gives the same failure from then on.

@@ -30,14 +30,16 @@ fn main() {
 |-|-|
 | `encode(items)` | Packs a list of byte strings. |
 | `encode_counts(entries)` | Packs borrowed items with their counts. It fails with `CountOverflow` if those add up to more than an Int holds. |
-| `decode(packed, max_items, max_bytes)` | Returns every item in sorted order, with its repeats. `max_bytes` limits the sum of their lengths. |
-| `Reader.new(packed, max_items)` | Streams each different item once, with its count, in sorted order. Its `remaining` is how many are still to come, counting repeats. |
+| `decode(packed, max_items, max_bytes)` | Returns every item in sorted order, with its repeats. |
+| `Reader.new(packed, max_items, max_bytes)` | Streams each different item once, with its count, in sorted order. Its `remaining` is how many are still to come, counting repeats. |
 
-Reading fails with `TooManyItems`, `TooManyBytes` or `Damaged`. `max_items` counts repeats.
+Reading fails with `TooManyItems`, `TooManyBytes` or `Damaged`.
 
-**Untrusted input.** A megabyte can stand for hundreds of gigabytes of items.
-- `decode` requires both limits. Empty items take memory too, and only `max_items` limits those.
-- A Reader holds one item at a time, but takes time for every byte that it returns. So add up the items' sizes as you read, and stop at a limit of your own.
+**Limits.** A megabyte can stand for hundreds of gigabytes of items, so both ways of reading require both limits. Reaching a limit exactly is allowed.
+- `max_items` counts repeats, and is checked first. Empty items cost no bytes but do take memory, and only `max_items` limits those.
+- `max_bytes` limits the bytes of the items that are handed back. `decode` counts every copy. A Reader counts each different item once, whatever its count, so if you make the copies yourself, limit those too.
+- A Reader returns each entry that fits. The call that would take it over `max_bytes` fails with `TooManyBytes`, and leaves `remaining` as it was. So does every call after that, even if a later item would fit. Damage that's found in reading an entry is `Damaged`, whatever length the entry claims.
+- For no limit, on bytes that you trust, pass `max_items: Int.max_value(), max_bytes: Size.largest()`.
 
 **Damage.** There's no checksum, and a changed byte often decodes as other items with no failure. So keep a checksum of your own if the bytes could be damaged. A Reader may return some items before it finds damage, and only checks the end of the bytes when it's asked for an item after the last. So read until it returns none, as `for` does.
 
@@ -60,8 +62,8 @@ The first two are within 11 bytes of their own size less log2(n!) bits. For just
 These hold for bags of any size, in the plain form or the tree, short of running out of memory. proved.stet states the laws that span several calls.
 
 Of bytes that came from `encode` or `encode_counts`:
-- `decode` returns exactly the items that were packed, in sorted order, each as many times as it was packed. A Reader returns each of them once, in sorted order, with its exact count.
-- They're never refused as `Damaged`. They're refused with `TooManyItems` just when there are more than `max_items` items. Otherwise `decode` fails with `TooManyBytes` just when the items' lengths add up to more than `max_bytes`.
+- Within the limits, `decode` returns exactly the items that were packed, in sorted order, each as many times as it was packed. A Reader returns each of them once, in sorted order, with its exact count.
+- They're never refused as `Damaged`. They're refused with `TooManyItems` just when there are more than `max_items` items. Otherwise `decode` fails with `TooManyBytes` just when the items' lengths add up to more than `max_bytes`, and a Reader just when the different items' lengths do. A Reader first returns every entry before the one that goes over.
 - The same items give the same bytes from either function, in any order, and however their counts are divided among entries.
 - An encoding is the smaller of the two forms, and is the plain one if they tie. So it's never larger than a list that has a count, and then each item after its length.
 - Encoding never panics or loops forever. `encode_counts` fails just when the counts add up to more than an Int holds.
@@ -69,12 +71,15 @@ Of bytes that came from `encode` or `encode_counts`:
 Of any bytes at all:
 - `decode` and `Reader.new` fail with `TooManyItems` exactly when the header, which is the count at the start of the bytes, claims more than `max_items`, and do so before any item is unpacked.
 - If `decode` succeeds, it returns just as many items as the header claims, in sorted order and within both limits.
-- Each of a Reader's items sorts after the one before. Its counts never add up to more than the header claims, and it only returns none once they've reached that. Once it has failed, it always gives the same failure.
+- Each of a Reader's items sorts after the one before. Its counts never add up to more than the header claims, and it only returns none once they've reached that.
+- The items that a Reader returns, over all its calls, never add up to more than `max_bytes`. `TooManyBytes` names the limit that was given.
+- A call of a Reader that fails leaves `remaining` as it was, and every later call gives the same failure.
 - Neither `decode` nor a Reader can panic or loop forever. That doesn't say how long they take.
 
 ## What's only tested
 - That the bytes follow FORMAT.md, and so that stored bytes go on opening. The proofs show that today's writer and reader agree, and would still pass if both changed together. The bytes are compared with a slow encoder that shares no code with the package, on generated bags, on counts of every width, and on single splits of up to 2^34 items, or 2^56 if they're lopsided. The sizes and hashes of eight large bags, including those above, are fixed in test/large_bags.stet.
 - That the order's bits are really saved.
 - That bytes which are cut short or have more after them are refused, and that a Reader returns only true entries from bytes that were cut short.
-- That damaged bytes only give `TooManyBytes` if the items read from them exceed the limit.
+- That damaged bytes only give `TooManyBytes` if the items read from them exceed the limit, and that damage in an entry is reported even if the entry claims to be too long.
+- That a call without `max_bytes` doesn't compile.
 - That a tree which claims far more different items than its bytes could tell apart is refused at once.

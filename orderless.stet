@@ -122,6 +122,7 @@ pub fn decode(packed: [u8], max_items: Count, max_bytes: Size) -> List<List<u8>>
   }
 
   claim if succeeds { result.sum(item => item.size) <= max_bytes }
+  claim if fails TooManyBytes(refusal) { refusal.max_bytes == max_bytes }
   claim if succeeds { result.is_sorted() }
 
   // What was packed comes back, unless it's really beyond a limit.
@@ -141,7 +142,7 @@ pub fn decode(packed: [u8], max_items: Count, max_bytes: Size) -> List<List<u8>>
   while reader.next() is some(entry) {
     decreases reader.remaining
     invariant items.size + reader.remaining == claimed_count(packed)
-    invariant items.sum(item => item.size) + room == max_bytes
+    invariant items.sum(item => item.size) + room == max_bytes and room <= reader.room
     invariant items.is_sorted() and (items.is_empty() or reader.is_past(items[items.size - 1]))
     invariant every packed_bag: Bag {
       if is_packing_of(packed, packed_bag) {
@@ -153,6 +154,7 @@ pub fn decode(packed: [u8], max_items: Count, max_bytes: Size) -> List<List<u8>>
       }
     }
 
+    // The reader has only counted one copy of the item.
     size = i128(entry.count) * entry.item.size
     if size > room { fail TooManyBytes { max_bytes } }
     room -= Int(size)
@@ -180,21 +182,27 @@ fn push_copies(edit items: List<List<u8>>, take entry: OwnedEntry) {
   items.push(take entry.item)  // The last one needs no copy.
 }
 
-// Streams the items back in sorted order, and holds only one at a time. It has no limit on their
-// bytes, so for untrusted input, add up their sizes and stop at a limit of your own.
+// Streams the items back in sorted order, and holds only one at a time.
 //
 //     for entry in orderless.Reader.new(packed, max_items: 1_000_000, max_bytes: 16_000_000) { … }
 pub type Reader {
   body: Body,
   max_bytes: Size,
 
+  // What's left of `max_bytes` after the items that have been returned.
+  room: Size,
+
   // How many items are still to come, counting repeats.
   pub readonly remaining: Count,
 }
   claim if @body is :plain(reader) { @remaining == reader.remaining }
   claim if @body is :tree(reader) { @remaining == reader.remaining() and reader.is_consistent() }
+  claim if @body is :failed(:too_many_bytes(refusal)) { refusal.max_bytes == @max_bytes }
 
-type Body = plain(plain.Reader) | tree(tree.Reader) | failed(Damaged)
+type Body = plain(plain.Reader) | tree(tree.Reader) | failed(ReadFailure)
+
+// Why a Reader has stopped.
+pub type ReadFailure = damaged(Damaged) | too_many_bytes(TooManyBytes)
 
 // Whether the bytes that are left are the packing of these entries.
 pub spec fn Reader.holds(self, entries: [Entry]) -> Bool {
@@ -214,16 +222,20 @@ pub spec fn Reader.is_past(self, item: [u8]) -> Bool {
   }
 }
 
+// How many more bytes of items it may return.
+pub spec fn Reader.bytes_allowed(self) -> Int { @room }
+
 // What an earlier call failed with, if one did.
-pub spec fn Reader.failure(self) -> Damaged? {
-  if @body is :failed(damage) { damage } else { none }
+pub spec fn Reader.failure(self) -> ReadFailure? {
+  if @body is :failed(failure) { failure } else { none }
 }
 
 spec fn claimed_count(packed: [u8]) -> Int? {
   if leb128.end(packed, 0) > 0 { Int(leb128.first(packed)) / 2 } else { none }
 }
 
-// Refuses bytes that claim more than `max_items` items, counting repeats.
+// Refuses bytes that claim more than `max_items` items, counting repeats. `max_bytes` limits the
+// sum of the lengths of the items that `next` returns, so it counts each different item once.
 pub fn Reader.new(packed: [u8], max_items: Count, max_bytes: Size) -> Reader
     fails TooManyItems | Damaged {
   claim never panics
@@ -232,6 +244,7 @@ pub fn Reader.new(packed: [u8], max_items: Count, max_bytes: Size) -> Reader
     result.remaining == claimed_count(packed) and result.remaining <= max_items
   }
 
+  claim if succeeds { result.max_bytes == max_bytes and result.room == max_bytes }
   claim every packed_bag: Bag {
     if is_packing_of(packed, packed_bag) and packed_bag.total <= max_items {
       succeeds and result.holds(packed_bag.entries)
@@ -249,13 +262,14 @@ pub fn Reader.new(packed: [u8], max_items: Count, max_bytes: Size) -> Reader
     :plain(plain.Reader { input, remaining: claimed })
   }
 
-  Reader { body, max_bytes, remaining: claimed }
+  Reader { body, max_bytes, room: max_bytes, remaining: claimed }
 }
 
 pub Reader is Iterator {
-  // Returns the next different item with its count, or none after the last. Damage may only be
-  // found after some items have been returned, or after them all. Once a call has failed, all the
-  // later ones do too.
+  // Returns the next different item with its count, or none after the last. It fails with
+  // TooManyBytes if that item would take it over `max_bytes`. Damage may only be found after some
+  // items have been returned, or after them all. Once a call has failed, all the later ones give
+  // the same failure.
   fn next(edit self) -> OwnedEntry? fails TooManyBytes | Damaged {
     claim never panics
     claim terminates
@@ -263,6 +277,13 @@ pub Reader is Iterator {
     claim if succeeds and result is some(entry) {
       entry.count > 0 and @remaining == old @remaining - entry.count
     }
+
+    claim if fails { @remaining == old @remaining }
+
+    // Each item that's returned takes its length from the room that's left, and nothing else does.
+    claim @max_bytes == old @max_bytes
+    claim @room == old @room - if succeeds and result is some(entry) { entry.item.size } else { 0 }
+    claim if fails TooManyBytes(refusal) { refusal.max_bytes == @max_bytes }
 
     // Whatever the bytes are, each item sorts after the one before.
     claim if succeeds and result is some(entry) {
@@ -273,30 +294,53 @@ pub Reader is Iterator {
 
     claim every entries: [Entry] {
       if (old self).holds(entries) {
-        succeeds and is_first(result, entries) and @holds(after_first(entries))
+        if entries.size > 0 and entries[0].item.size > old @room {
+          fails TooManyBytes
+        } else {
+          succeeds and is_first(result, entries) and @holds(after_first(entries))
+        }
       }
     }
 
     // A failure is final.
-    claim if fails Damaged(damage) { @failure() == damage }
-    claim if (old self).failure() is some(damage) { fails Damaged(again) and again == damage }
+    claim if fails Damaged(damage) { @failure() == ReadFailure.damaged(damage) }
+    claim if fails TooManyBytes(refusal) { @failure() == ReadFailure.too_many_bytes(refusal) }
+    claim if (old self).failure() is some(:damaged(damage)) {
+      fails Damaged(again) and again == damage
+    }
 
-    found = @body.next() catch damage {
-      @body = :failed(damage)
+    claim if (old self).failure() is some(:too_many_bytes(refusal)) {
+      fails TooManyBytes(again) and again == refusal
+    }
+
+    found = @body.next() catch Damaged(damage) {
+      @body = :failed(:damaged(damage))
       fail damage
     }
 
-    if found is some(entry) { @remaining -= entry.count }
+    // An entry is read before it's measured, so that a damaged length is reported as damage.
+    if found is some(entry) {
+      if entry.item.size > @room {
+        refusal = TooManyBytes { max_bytes: @max_bytes }
+        @body = :failed(:too_many_bytes(refusal))
+        fail refusal
+      }
+
+      @room -= entry.item.size
+      @remaining -= entry.count
+    }
+
     found
   }
 }
 
-fn Body.next(edit self) -> OwnedEntry? fails Damaged {
+inline fn Body.next(edit self) -> OwnedEntry? fails TooManyBytes | Damaged {
   proved require if self is :tree(reader) { reader.remaining() <= Int.max_value() }
 
   match edit self {
     :plain(reader) => reader.next()
     :tree(reader) => reader.next()
-    :failed(damage) => fail damage
+    :failed(:damaged(damage)) => fail damage
+    :failed(:too_many_bytes(refusal)) => fail refusal
   }
 }

@@ -68,6 +68,9 @@ pub fn counts_come_back(
   while reader.next() is some(entry) {
     decreases reader.remaining
     invariant is_start_of(found, expected) and reader.holds(expected[found.size..])
+    invariant found.sum(each => each.item.size) + reader.bytes_allowed() == max_bytes
+    invariant expected.sum(each => each.item.size)
+      == found.sum(each => each.item.size) + expected[found.size..].sum(each => each.item.size)
 
     found.push(entry)
   }
@@ -96,6 +99,7 @@ pub fn entries_that_fit_come_back(
   while (reader.next() catch TooManyBytes(_) { none }) is some(entry) {
     decreases reader.remaining
     invariant is_start_of(found, expected) and reader.holds(expected[found.size..])
+    invariant found.sum(each => each.item.size) + reader.bytes_allowed() == max_bytes
 
     found.push(entry)
   }
@@ -121,6 +125,8 @@ pub fn never_more_than_max_bytes(
 
   var reader = orderless.Reader.new(packed, max_items, max_bytes), found = List<OwnedEntry>()
   for _ in 0..calls {
+    invariant found.sum(each => each.item.size) + reader.bytes_allowed() == max_bytes
+
     if (reader.next() catch _ { none }) is some(entry) { found.push(entry) }
   }
 
