@@ -1,5 +1,5 @@
 // Times several kinds of large bag, and exits with 1 unless each packs to the bytes that it always
-// has, and comes back as it went in.
+// has, comes back as it went in, and stops a Reader at its limit on bytes.
 //
 // The sizes and hashes must never change, since someone may have stored such bytes. README.md gives
 // some of the sizes.
@@ -79,5 +79,24 @@ fn check(name: Str, items: [List<u8>], expected: Fingerprint) -> Bool {
   }
 
   if not came_back { Console.print("  WRONG ITEMS") }
-  found == expected and came_back
+  stopped = stops_at_half(packed, restored)
+  if not stopped { Console.print("  WRONG STOP") }
+  found == expected and came_back and stopped
+}
+
+// Whether a Reader with room for just half of the different items returns those, and then fails.
+fn stops_at_half(packed: [u8], take sorted: List<List<u8>>) -> Bool {
+  max_items = sorted.size
+  sorted.dedup()
+  half = sorted[..sorted.size / 2]
+  var found = List<List<u8>>()
+  {
+    for entry in orderless.Reader.new(packed, max_items, max_bytes: half.sum(item => item.size)) {
+      found.push(entry.item)
+    }
+  } catch orderless.TooManyBytes(_) {
+    return found == half
+  }
+
+  false
 }
