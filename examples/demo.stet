@@ -1,4 +1,4 @@
-// Packs a batch of random identifiers and a bag of words, and reads each back.
+// Packs a batch of random identifiers and a bag of words, reads each back, and shows both limits.
 
 import orderless
 
@@ -17,5 +17,13 @@ fn main() {
 
   _ = orderless.decode(packed_ids, max_items: 100, max_bytes: 800) catch refusal {
     Console.print("refused: {refusal}")
+  }
+
+  // A Reader returns the entries that fit before it fails.
+  var reader = orderless.Reader.new(packed_words, max_items: 100, max_bytes: 5)
+  {
+    while reader.next() is some(entry) { Console.print("{entry.item.utf8_lossy()} fits") }
+  } catch refusal {
+    Console.print("refused with {reader.remaining} words to come: {refusal}")
   }
 }
