@@ -1,10 +1,7 @@
 # Notes
 
 ## Open questions
-- **"Smaller than any list of them."** No code can beat every list format on every input. It's taken to mean that the bits for the order, log2(n!) for n different items, are saved. Patterns inside the items aren't searched for, so a compressed list can be smaller. REVIEWS.md has sizes.
-- **"The plain sorted form."** It's taken to be the count, and then each item after its length, with repeats written out.
-- **"Item count."** It's taken to include repeats, since those fill the memory of whoever lists the items.
-- **Damage.** The spec asks for no checksum, so there's none, and a changed byte can decode as other items.
+None.
 
 ## Rules that must always hold
 1. I get back every item that I packed, exactly as many times as I packed it, and nothing else.

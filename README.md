@@ -41,7 +41,7 @@ Reading fails with `TooManyItems`, `TooManyBytes` or `Damaged`.
 - A Reader returns each entry that fits. The call that would take it over `max_bytes` fails with `TooManyBytes`, and leaves `remaining` as it was. So does every call after that, even if a later item would fit. Damage that's found in reading an entry is `Damaged`, whatever length the entry claims.
 - For no limit, on bytes that you trust, pass `max_items: Int.max_value(), max_bytes: Size.largest()`.
 
-**Damage.** There's no checksum, and a changed byte often decodes as other items with no failure. So keep a checksum of your own if the bytes could be damaged. A Reader may return some items before it finds damage, and only checks the end of the bytes when it's asked for an item after the last. So read until it returns none, as `for` does.
+**Damage.** There's no checksum, and a changed byte often decodes as other items with no failure. Checking for that is the job of whatever stores or sends the bytes. A Reader may return some items before it finds damage, and only checks the end of the bytes when it's asked for an item after the last. So read until it returns none, as `for` does.
 
 examples/demo.stet is a program to start from. Build it with `stet build examples/demo.stet -o tmp/demo`.
 
@@ -56,7 +56,11 @@ test/large_bags.stet measures these, and fails if a size changes. The times are 
 | Random, 2 bytes each, so mostly repeats | 2,000,000 | 44,685 | 0.1 s | 0.02 s |
 | `user:0` to `user:999999` | 10,888,890 | 756,775 | 0.15 s | 0.05 s |
 
-The first two are within 11 bytes of their own size less log2(n!) bits. For just a few items, the plain sorted form is usually smaller, and is used in place of the tree.
+The first two are within 11 bytes of their own size less log2(n!) bits. Bags of mostly repeats save a little less than their order: the fourth would take about 32,900 bytes if it saved it all.
+
+For just a few items, the plain sorted form is usually smaller, and is used in place of the tree. It's the count, and then each item after its length, with repeats written out.
+
+"Smaller than any list" means that the order isn't paid for. It's no promise to beat a compressed list: xz takes 364,436 bytes for the last row's sorted lines. Patterns inside the items aren't searched for, and a prefix is only saved when more than 32 different items share it.
 
 ## What's proved
 These hold for bags of any size, in the plain form or the tree, short of running out of memory. proved.stet states the laws that span several calls.

@@ -16,6 +16,8 @@ I found no wrong answer, lost item or panic in the package.
 3. **A caller that stops when `remaining` is 0 misses extra bytes at the end.** README.md now says to read until a Reader returns none.
 
 ### For the owner to decide
+The owner has since settled all four. A limit on bytes is now required, and the other three stay as they were.
+
 Changing any of the last three would change the packed bytes, which rule 9 in NOTES.md forbids, so it would take a new version of the format.
 
 1. **Should a limit on bytes be required?** Without one, `decode` would try to hold all 839 GB above. With 10 MB, it refuses them in 0.2 s. A Reader could take one too, but its callers would have a new failure to handle.
