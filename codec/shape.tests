@@ -1,0 +1,35 @@
+import ./samples
+
+fn shape_of(stems: [List<u8>]) -> Shape { Shape.of(stems.map(stem => stem[..])) }
+
+fn Shape.radixes(self) -> List<Int> { List.filled_by(@size(), at => @radix(at)) }
+
+test "each position has the values of the stems that reach it" {
+  shape = shape_of(List.filled_by(100, i => concat(["#{i}"])) + ["", "#12x"])
+  expect shape.radixes() == [1, 10, 10, 256]
+  expect shape.digit(1, '7') == 7 and shape.byte(1, 7) == '7'
+}
+
+test "every byte of a stem is a digit that stands for it" (stems: List<List<u8>>) {
+  shape = shape_of(stems + stems + stems)
+  for stem in stems {
+    for at, byte in stem {
+      expect shape.digit(at, byte) < shape.radix(at)
+      expect shape.byte(at, shape.digit(at, byte)) == byte
+    }
+  }
+}
+
+test "a start that two stems share is listed" {
+  expect shape_of(["abc", "abx"]).radixes() == [1, 1, 256]
+}
+
+test "random bytes are left open" {
+  stems = samples.random_items(each(1, 3, 30, 300, 3000), 20)
+  expect shape_of(stems).radixes() == List.filled(20, 256)
+}
+
+test "even one missing value is worth leaving out of enough stems" {
+  values = List.filled_by(255, i => u8(i + 1))
+  expect is_worth_listing(values, 100_000) and not is_worth_listing(values, 10_000)
+}
