@@ -2,6 +2,12 @@
 // that all the items share. Given their shape, each of a stem's bytes is a digit, whose radix is
 // the number of values at its position.
 
+part listing
+
+import ./adaptive { Number }
+import ./range_coder { Decoder, Encoder }
+import ./wire { Damaged }
+
 pub type Radix = Int where 1 <= it <= 256
 
 // The values of position `at` are `values[starts[at]..starts[at + 1]]`, in ascending order. A

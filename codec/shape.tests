@@ -33,3 +33,40 @@ test "even one missing value is worth leaving out of enough stems" {
   values = List.filled_by(255, i => u8(i + 1))
   expect is_worth_listing(values, 100_000) and not is_worth_listing(values, 10_000)
 }
+
+// Returns how many bytes the shape took.
+fn expect_round_trip(positions: [List<u8>]) -> Size {
+  var shape = Shape.empty(), encoder = Encoder.new()
+  for values in positions { shape.add_position(values) }
+  shape.write(edit encoder)
+  bytes = encoder.finish()
+
+  var decoder = Decoder.new(bytes)
+  expect Shape.read(edit decoder, positions.size) == shape
+  expect decoder.is_at_end()
+  bytes.size
+}
+
+test "any shape comes back" (positions: List<Set<u8>>) {
+  _ = expect_round_trip(positions.map(values => copy values.keys().sorted().first_items(255)))
+}
+
+test "the longest lists come back" {
+  first = each(0, 1)
+  _ = expect_round_trip([List.filled_by(255, i => u8(first + i))])
+}
+
+test "a shared byte costs a byte, and an open position almost nothing" {
+  positions = samples.random_items(1000, 1) + List.filled(10_000, List<u8>())
+  expect expect_round_trip(positions) <= 1010
+}
+
+test "a list that goes on past 255 is refused" {
+  var encoder = Encoder.new(), count = Number.new()
+  count.write(edit encoder, 2, 0, 255)
+  for _ in 0..10 { encoder.put_bits(255, 8) }
+  bytes = encoder.finish()
+
+  var decoder = Decoder.new(bytes)
+  expect Shape.read(edit decoder, 1) fails :malformed
+}
