@@ -52,6 +52,11 @@ pub inline fn Encoder.put_bits(edit self, bits: Size, count: BitCount) {
   @put(Share { start: bits, size: 1, total: 1 << count })
 }
 
+// Writes one of `total` numbers that are equally likely.
+pub inline fn Encoder.put_below(edit self, number: Size, total: Total) {
+  @put(Share { start: number, size: 1, total })
+}
+
 // One more byte always names a point in the interval, since the decoder takes the rest to be zeros.
 pub fn Encoder.finish(take self) -> List<u8> {
   claim never panics
@@ -193,6 +198,12 @@ pub inline fn Decoder.bits(edit self, count: BitCount) -> Size fails Damaged {
   bits = @peek(1 << count)
   @consume(Share { start: bits, size: 1, total: 1 << count })
   bits
+}
+
+pub inline fn Decoder.below(edit self, total: Total) -> Size fails Damaged {
+  number = @peek(total)
+  @consume(Share { start: number, size: 1, total })
+  number
 }
 
 pub fn Decoder.is_at_end(self) -> Bool { @position >= @bytes.size + window_bytes - 1 }
