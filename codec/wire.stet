@@ -1,4 +1,4 @@
-// The byte-sized fields that both forms are made of, and the ways that reading can fail.
+// The byte-sized fields that the forms are made of, and the ways that reading can fail.
 
 import leb128
 
@@ -50,6 +50,14 @@ pub fn Input.varint(edit self) -> u64 fails Damaged {
 
   @rest = @rest[end..]
   number
+}
+
+pub fn Input.varint_up_to(edit self, most: Int) -> Int fails Damaged {
+  require most >= 0
+
+  number = @varint()
+  if number > u64(most) { fail :malformed }
+  Int(number)
 }
 
 pub fn Input.bytes(edit self, size: u64) -> [u8] fails Damaged {
