@@ -8,6 +8,7 @@ pub module
 import leb128
 import ./codec/bag { after_first, bytes_in, is_first, listed, repeated }
 import ./codec/plain
+import ./codec/tight
 import ./codec/tree
 import ./codec/wire { Input }
 
@@ -107,6 +108,33 @@ fn encode_bag(items: Bag) -> List<u8> {
   out
 }
 
+// Like `encode`, for items that have a shape, such as UUIDs as text. It doesn't pay for byte values
+// that no item has at a position, and pays only once for a start or an ending that they all share.
+// It's slower, and returns just what `encode` does unless it can return less.
+pub fn encode_tight(items: [List<u8>]) -> List<u8> {
+  encode_counts_tight(items.map(item => Entry { item })) catch _ { never }
+}
+
+// Takes entries as `encode_counts` does, and packs them as `encode_tight` does.
+pub fn encode_counts_tight(take entries: List<Entry>) -> List<u8> fails CountOverflow {
+  encode_bag_tight(Bag.of(entries))
+}
+
+// The tight form begins with this, and then the count of items. It would stand for a tree of no
+// items, so versions from before the tight form refuse it.
+const tight_header = 1
+
+fn encode_bag_tight(items: Bag) -> List<u8> {
+  ordinary = encode_bag(items)
+  if items.total == 0 { return ordinary }
+
+  var out = List<u8>()
+  leb128.put(edit out, tight_header)
+  leb128.put(edit out, u64(items.total))
+  tight.write(edit out, items)
+  if out.size < ordinary.size { out } else { ordinary }
+}
+
 // Returns all the items in sorted order, each as many times as it was packed.
 //
 // A few bytes can stand for many long items, so `max_bytes` limits the sum of their lengths,
@@ -199,7 +227,7 @@ pub type Reader {
   claim if @body is :tree(reader) { @remaining == reader.remaining() and reader.is_consistent() }
   claim if @body is :failed(:too_many_bytes(refusal)) { refusal.max_bytes == @max_bytes }
 
-type Body = plain(plain.Reader) | tree(tree.Reader) | failed(ReadFailure)
+type Body = plain(plain.Reader) | tree(tree.Reader) | tight(tight.Reader) | failed(ReadFailure)
 
 // Why a Reader has stopped.
 pub type ReadFailure = damaged(Damaged) | too_many_bytes(TooManyBytes)
@@ -209,6 +237,7 @@ pub spec fn Reader.holds(self, entries: [Entry]) -> Bool {
   match @body {
     :plain(reader) => reader.holds(entries)
     :tree(reader) => reader.holds(entries)
+    :tight(_) => false
     :failed(_) => false
   }
 }
@@ -218,6 +247,7 @@ pub spec fn Reader.is_past(self, item: [u8]) -> Bool {
   match @body {
     :plain(reader) => reader.is_past(item)
     :tree(reader) => reader.is_past(item)
+    :tight(reader) => reader.is_past(item)
     :failed(_) => true
   }
 }
@@ -253,10 +283,17 @@ pub fn Reader.new(packed: [u8], max_items: Count, max_bytes: Size) -> Reader
 
   var input = Input { rest: packed }
   header = input.varint()
-  claimed = Int(header / 2)
+  claimed = if header == tight_header {
+    input.varint_up_to(Int.max_value())
+  } else {
+    Int(header / 2)
+  }
+
   if claimed > max_items { fail TooManyItems { claimed, max_items } }
 
-  body: Body = if header % 2 == 1 {
+  body: Body = if header == tight_header {
+    :tight(tight.Reader.new(input, claimed))
+  } else if header % 2 == 1 {
     :tree(tree.Reader.new(input, claimed))
   } else {
     :plain(plain.Reader { input, remaining: claimed })
@@ -340,6 +377,7 @@ inline fn Body.next(edit self) -> OwnedEntry? fails TooManyBytes | Damaged {
   match edit self {
     :plain(reader) => reader.next()
     :tree(reader) => reader.next()
+    :tight(reader) => reader.next()
     :failed(:damaged(damage)) => fail damage
     :failed(:too_many_bytes(refusal)) => fail refusal
   }

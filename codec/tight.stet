@@ -112,6 +112,9 @@ fn Walk.read(edit self, edit decoder: Decoder, previous: [u8]) -> (List<u8>, Cou
 // `latest` is the last item that was returned, and `after` is what follows the coded bytes.
 pub type Reader { walk: Walk, decoder: Decoder, ending: [u8], latest: List<u8>?, after: Input }
 
+// Whether the next item has to sort after this one.
+pub spec fn Reader.is_past(self, item: [u8]) -> Bool { @latest is some(latest) and latest == item }
+
 // A position takes a coded byte, in the shape if it lists values and otherwise in the longest stem,
 // unless it's one of these.
 const max_open_positions_in_a_head = 7
