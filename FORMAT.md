@@ -3,6 +3,8 @@ A varint is an unsigned LEB128 number. Items are sorted by their bytes, with a p
 
 The bytes begin with a varint, which is twice the count of items, including repeats, plus 1 if a tree follows. The writer uses the tree only if it's smaller than the plain form.
 
+A tree can't have no items, so if that varint is 1, the tight form follows instead. Only tight packing writes it, and only if it's smaller than both of the others. Versions from before it was added refuse it as damaged.
+
 ## The plain form
 Each item in sorted order, with repeats written out, as a varint length and then its bytes.
 
@@ -42,3 +44,38 @@ A flag is a symbol with weights for no and yes, which start at 1. After each use
 The coder has a big-endian number `low`, at first seven zero bytes, and a `range`, at first `2^56`. For each symbol, `step` is `range` divided by the total of the weights. `low` grows by `step` times the weights before the symbol, and `range` becomes `step` times its own. Then, while `range < 2^48`, it's multiplied by 256, and a zero byte is appended to `low`.
 
 At the end, `2^48 - 1` is added to `low`. The coded bytes are `low` without its last six.
+
+## The tight form
+The *ending* is the longest that all the items share, which may be empty or all of an item. An item's *stem* is what comes before that. After the 1 come:
+
+1. Four varints: the count of items, including repeats; the number `n` of different items; the shortest stem's length; and the longest's.
+2. A varint length, and the ending.
+3. A varint length, and that many range-coded bytes.
+
+The coded bytes use the tree form's numbers, flags and symbols. They hold the shape, and then each different item's stem and repeats, in the sorted order of the whole items. Repeats are coded as in the tree form, from a set of flags of their own.
+
+A reader refuses a longest stem of more than 7 bytes over the coded length. No true one is that long, since each position takes a coded byte unless it's open and in a head.
+
+### The shape
+Each position of the longest stem either *lists* the byte values that the stems have there, or is *open* and lists none. A byte's *digit* is its place in the ascending list, from 0, and the position's *radix* is the size of the list. At an open position, the digit is the byte and the radix is 256. A start that all the stems share is just a run of positions that list one value.
+
+For each position in turn:
+
+1. How many values it lists is a *number* in `0..=255`. There are three sets of flags for this, for when the position before listed none, one or more. The first position uses the set for none.
+2. The least value, if there are any, is one symbol out of 256.
+3. Each other value, less the value `v` before it, is a *number* in `1..=255 - v`, from a fourth set of flags.
+
+Say that `m` different stems reach a position, and have `k` values there. Let `p = 2^w` be the least power of two that's at least `k`. The writer lists the values just if it estimates that this saves more bits than it costs:
+
+- It saves `m * (8 - w) + (3 * m * (p - k)) / (p + k)`.
+- One value costs 8. Several cost 16, plus `2 * b - 1` for each value after the least, where `b` is how many binary digits its difference from the one before has.
+
+### Stems
+A stem's *head* is its first few positions, and the head's *span* is the product of their radixes. The head starts empty, with a span of 1, and takes in the stem's next position for as long as there is one and the span is below both `256 * n` and `2^48`.
+
+The head's digits, highest first, make a number below the span. The *gap* is that number, less the one that the stem before makes from the same positions, with a digit of 0 for any that it lacks. An empty stem comes before the first. The *stride* is `span / (4 * n)`, or 1 if that's 0. A stem is coded as:
+
+1. Its length, which is a *number* from the shortest to the longest, from a set of flags for lengths.
+2. `gap / stride`, which is a *number* in `0..=(span - 1) / stride`, from another set.
+3. The remainder of that division, as one symbol out of `stride`.
+4. Each digit after the head, as one symbol out of its radix.

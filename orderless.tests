@@ -139,6 +139,13 @@ test "a tree's exact bytes" {
   expect codec.hex(encode(items)) == "1310c38db800bdaed041370364b3863e188f6e"
 }
 
+test "a tight form's exact bytes" {
+  items = [1, 12, 3, 20, 3].map(number => concat(["img/{number}_thumb.jpg"]))
+  packed = encode_tight(items)
+  expect packed[..16] == concat([[1, 5, 4, 5, 6, 10], "_thumb.jpg"])
+  expect codec.hex(packed[16..]) == "0b9a66d7a1ab8525f2101625"
+}
+
 test "each failure says what was wrong, and names any limit" {
   too_many = TooManyItems { claimed: 3, max_items: 2 }
   expect "{too_many}" == "the bytes claim 3 items, but max_items is 2"

@@ -34,3 +34,8 @@ pub fn text_uuids(count: Size) -> List<List<u8>> {
     concat(["{hex[..8]}-{hex[8..12]}-{hex[12..16]}-{hex[16..20]}-{hex[20..]}"])
   })
 }
+
+// Two or more of these share enough to take the tight form.
+pub fn file_names(words: [List<Piece>]) -> List<List<u8>> {
+  words.map(word => concat(["pictures/", item(word), "_thumbnail.jpg"]))
+}

@@ -30,6 +30,14 @@ inline fn Shape.listed(self, at: Size) -> [u8] {
   @values[@starts[at]..@starts[at + 1]]
 }
 
+pub spec fn Shape.allows(self, at: Int, byte: u8) -> Bool {
+  0 <= at < @size() and (@listed(at).is_empty() or @listed(at).has(byte))
+}
+
+pub spec fn Shape.fits(self, stem: [u8]) -> Bool {
+  stem.size <= @size() and every at, byte in stem { @allows(at, byte) }
+}
+
 pub inline fn Shape.radix(self, at: Size) -> Radix {
   require at < @size()
 

@@ -53,7 +53,16 @@ fn head_number(shape: Shape, stem: [u8], size: Size) -> Size {
   number
 }
 
+// If one stem extends the other, it's the items' ending that decides which comes first.
+pub spec fn may_follow(previous: [u8], stem: [u8]) -> Bool {
+  previous < stem or previous.starts_with(stem)
+}
+
+pub spec fn Stems.fits(self, stem: [u8]) -> Bool { stem.size >= @shortest and @shape.fits(stem) }
+
 pub fn Stems.write(edit self, edit encoder: Encoder, previous: [u8], stem: [u8]) {
+  proved require @fits(stem), @shape.fits(previous), may_follow(previous, stem)
+
   @lengths.write(edit encoder, stem.size, @shortest, @shape.size())
 
   head = @head(stem.size)

@@ -1,6 +1,8 @@
+import random
 import ./samples { Piece }
 
-fn expect_round_trip(take entries: List<Entry>) {
+// Returns how many bytes the form took.
+fn expect_round_trip(take entries: List<Entry>) -> Size {
   bag = Bag.of(entries)
   var bytes = List<u8>()
   write(edit bytes, bag)
@@ -11,10 +13,11 @@ fn expect_round_trip(take entries: List<Entry>) {
   }
 
   expect reader.next() is none
+  bytes.size
 }
 
 fn expect_items_round_trip(items: [List<u8>]) {
-  expect_round_trip(items.map(item => Entry { item }))
+  _ = expect_round_trip(items.map(item => Entry { item }))
 }
 
 test "any items come back" (first: List<u8>, others: List<List<u8>>) {
@@ -28,7 +31,7 @@ test "items come back in their own order, whatever their ending" (
   items = draws.map(draw => samples.item(draw.0 + ending))
   bare = samples.item(ending)
   entries = List.filled_by(items.size, i => Entry { item: items[i], count: draws[i].1 })
-  expect_round_trip(entries + [Entry { item: bare }])
+  _ = expect_round_trip(entries + [Entry { item: bare }])
 }
 
 test "every set of seven short stems comes back, with endings that sort in among them" {
@@ -44,9 +47,30 @@ test "every set of seven short stems comes back, with endings that sort in among
   }
 }
 
+test "a stem may follow one that extends it" {
+  expect_items_round_trip(["123", "12", "128", "1", "", "9"].map(stem => concat([stem, "5"])))
+}
+
+fn shape_size(stems: [List<u8>]) -> Size {
+  var encoder = Encoder.new()
+  Shape.of(stems.map(stem => stem[..])).write(edit encoder)
+  encoder.finish().size
+}
+
+test "random stems cost what their radix says, less their order" {
+  radix = each(2, 3, 10, 26, 200, 256)
+  var rng = random.new(u64(radix)), bits = 0.0
+  stems = List.filled_by(3000, _ => List.filled_by(30, _ => u8(rng.below(radix))))
+  for i in 1..=stems.size { bits += 30.0 * F64(radix).log2() - F64(i).log2() }
+
+  // The summary and the two lengths take at most 8 bytes.
+  size = expect_round_trip(stems.map(item => Entry { item })) - 8
+  expect F64(size - shape_size(stems)) <= bits / 8.0 + 20.0
+}
+
 test "the largest count comes back" {
-  expect_round_trip([Entry { item: "a", count: Int.max_value() - 1 }, Entry { item: "b" }])
-  expect_round_trip([Entry { item: "a", count: Int.max_value() }])
+  _ = expect_round_trip([Entry { item: "a", count: Int.max_value() - 1 }, Entry { item: "b" }])
+  _ = expect_round_trip([Entry { item: "a", count: Int.max_value() }])
 }
 
 test "the ending may be all of an item" {

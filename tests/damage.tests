@@ -13,6 +13,22 @@ fn sample() -> List<u8> {
   orderless.encode(samples.random_items(50, 3) + keys + [[]])
 }
 
+// This is a tight form with positions of every kind, repeats, mixed lengths and an ending.
+fn tight_sample() -> List<u8> {
+  keys = List.filled_by(60, i => concat(["key {i * i % 97}.txt"]))
+  long_keys = samples.random_items(3, 6).map(noise => concat(["key 12", noise, ".txt"]))
+  packed = orderless.encode_tight(keys + long_keys + [".txt"])
+  expect packed[0] == 1
+  packed
+}
+
+fn packed_each_way(words: [List<Piece>]) -> List<u8> {
+  each(
+    orderless.encode(words.map(word => samples.item(word))),
+    orderless.encode_tight(samples.file_names(words)),
+  )
+}
+
 // Returns the entries that were read, and whether the reader then failed.
 fn read_until_failure(packed: [u8]) -> (List<OwnedEntry>, Bool) {
   var entries = List<OwnedEntry>()
@@ -35,7 +51,7 @@ fn expect_refusal_or_sorted_bag(packed: [u8]) {
 }
 
 test "bytes that are cut short give only true entries, and are then refused" {
-  packed = each(sample(), orderless.encode(["a", "b", "b", "c"]))
+  packed = each(sample(), tight_sample(), orderless.encode(["a", "b", "b", "c"]))
   whole = Reader.new(packed, no_limit, any_size).list()
   for size in 0..packed.size {
     (entries, _) = read_until_failure(packed[..size])
@@ -45,12 +61,12 @@ test "bytes that are cut short give only true entries, and are then refused" {
 }
 
 test "an extra byte is refused" (words: List<List<Piece>>, extra: u8) {
-  packed = orderless.encode(words.map(word => samples.item(word)))
+  packed = packed_each_way(words)
   expect orderless.decode(packed + [extra], no_limit, any_size) fails :trailing_bytes
 }
 
 test "any flipped bit is refused, or gives a sorted bag" {
-  packed = sample()
+  packed = each(sample(), tight_sample())
   for bit in 0..8 * packed.size {
     var damaged = copy packed
     damaged[bit / 8] ^= u8(1) << (bit % 8)
@@ -59,7 +75,7 @@ test "any flipped bit is refused, or gives a sorted bag" {
 }
 
 test "from damaged bytes too, max_bytes only refuses items that exceed it" {
-  packed = each(sample(), orderless.encode(["a", "bc", "bc", "def"]))
+  packed = each(sample(), tight_sample(), orderless.encode(["a", "bc", "bc", "def"]))
   for bit in 0..8 * packed.size {
     var damaged = copy packed
     damaged[bit / 8] ^= u8(1) << (bit % 8)
@@ -119,13 +135,13 @@ test "max_bytes changes none of a reader's answers, even damage, until a whole e
   flipped_bit: Size?,
   max_bytes: u8,
 ) {
-  var packed = orderless.encode(words.map(word => samples.item(word)))
+  var packed = packed_each_way(words)
   if flipped_bit is some(bit) { packed[bit / 8 % packed.size] ^= u8(1) << (bit % 8) }
   expect_same_until_over(packed, max_bytes)
 }
 
 test "a reader with no room left still reports damage in the next entry" {
-  packed = each(sample(), orderless.encode(["a", "bc", "bc", "def"]))
+  packed = each(sample(), tight_sample(), orderless.encode(["a", "bc", "bc", "def"]))
   for size in 0..packed.size {
     (entries, _) = read_until_failure(packed[..size])
     expect_same_until_over(packed[..size], entries.sum(entry => entry.item.size))
@@ -141,4 +157,29 @@ test "a made-up tree is refused, or gives a sorted bag" (
   leb128.put(edit packed, header | 1)
   leb128.put(edit packed, u64(coded.size))
   expect_refusal_or_sorted_bag(packed + coded + tails)
+}
+
+test "a made-up tight form is refused, or gives a sorted bag" (
+  distinct: u16,
+  repeats: u32,
+  lengths: [u8; 2],
+  ending: List<u8>,
+  coded: List<u8>,
+) {
+  // Most lengths that are longer than this would be refused before any coded byte was read.
+  bounds = lengths.map(length => Int(length) % (coded.size + 9)).sorted()
+  var packed: List<u8> = [1]
+  for number in [Int(distinct) + repeats, distinct, bounds[0], bounds[1], ending.size] {
+    leb128.put(edit packed, u64(number))
+  }
+
+  packed.extend(ending)
+  leb128.put(edit packed, u64(coded.size))
+  expect_refusal_or_sorted_bag(packed + coded)
+}
+
+test "a tight form can't claim more items than an Int holds" {
+  var packed: List<u8> = [1]
+  leb128.put(edit packed, 1 << 63)
+  expect orderless.decode(packed, no_limit, any_size) fails :malformed
 }

@@ -71,6 +71,92 @@ fn Model.branch(edit self, items: [List<u8>], depth: Int, minimum: Int) {
   }
 }
 
+fn tightly_packed(counts: Map<List<u8>, Int>) -> List<u8> {
+  ordinary = packed(counts)
+  items = counts.keys().sorted()
+  if items.is_empty() { return ordinary }
+
+  var ending = items[0][..]
+  while not items.all(item => item.ends_with(ending)) { ending = ending[1..] }
+  stems = items.map(item => copy item[..item.size - ending.size])
+  lengths = stems.map(stem => stem.size).sorted()
+  (shortest, longest) = (lengths[0], lengths[lengths.size - 1])
+  total = counts.values().sum()
+
+  var model = Model { counts, unspent_repeats: total - items.size, items_left: items.size }
+  alphabets = model.shape(stems, longest)
+  for i, stem in stems {
+    model.number("length", stem.size, shortest, longest)
+    model.stem(alphabets, items.size, if i == 0 { stem[..0] } else { stems[i - 1][..] }, stem)
+    model.repeats(items[i])
+  }
+
+  coded = model.finish()
+  numbers = [1, total, items.size, shortest, longest, ending.size].flat_map(n => varint(n))
+  tight = numbers + ending + varint(coded.size) + coded
+  if tight.size < ordinary.size { tight } else { ordinary }
+}
+
+// Returns each position's values, which are all 256 if it's open.
+fn Model.shape(edit self, stems: [List<u8>], longest: Int) -> List<List<Int>> {
+  var alphabets = List<List<Int>>(), listed_before = 0
+  for at in 0..longest {
+    column =
+      stems.flat_map(stem => stem[min(at, stem.size)..].first_items(1).map(byte => Int(byte)))
+    values = Set.of(column).keys().sorted()
+    listed =
+      values[..if saving(column.size, values.size) > cost_of(values) { values.size } else { 0 }]
+    @number("listed after {min(listed_before, 2)}", listed.size, 0, 255)
+    for i, value in listed {
+      if i == 0 {
+        @symbol(value, List.filled(256, 1))
+      } else {
+        @number("difference", value - listed[i - 1], 1, 255 - listed[i - 1])
+      }
+    }
+
+    listed_before = listed.size
+    alphabets.push(if listed.is_empty() { List.filled_by(256, byte => byte) } else { values })
+  }
+
+  alphabets
+}
+
+fn saving(m: Int, k: Int) -> Int {
+  var w = 0
+  while 1 << w < k { w += 1 }
+  p = 1 << w
+  m * (8 - w) + (3 * m * (p - k)) / (p + k)
+}
+
+fn cost_of(values: [Int]) -> Int {
+  if values.size == 1 { return 8 }
+  differences = List.filled_by(values.size - 1, i => values[i + 1] - values[i])
+  16 + differences.sum(difference => 2 * difference.to_radix(2, 1).size - 1)
+}
+
+fn Model.stem(edit self, alphabets: [List<Int>], n: Int, before: [u8], stem: [u8]) {
+  var head = 0, span = 1, gap = 0
+  while head < stem.size and span < 256 * n and span < 1 << 48 {
+    values = alphabets[head]
+    span *= values.size
+    gap = gap * values.size + digit(values, stem.get(head)) - digit(values, before.get(head))
+    head += 1
+  }
+
+  stride = max(span / (4 * n), 1)
+  @number("gap", gap / stride, 0, (span - 1) / stride)
+  @symbol(gap % stride, List.filled(stride, 1))
+  for at in head..stem.size {
+    @symbol(digit(alphabets[at], stem[at]), List.filled(alphabets[at].size, 1))
+  }
+}
+
+fn digit(values: [Int], byte: u8?) -> Int {
+  value = byte else return 0
+  values.find(Int(value)) else panic("a position has each of its stems' bytes")
+}
+
 fn Model.repeats(edit self, item: [u8]) {
   repeats = @counts[item] - 1
   @items_left -= 1
@@ -162,6 +248,10 @@ fn expect_agreement(items: [List<u8>]) {
   expected = packed(counts)
   expect orderless.encode(items) == expected
   expect orderless.decode(expected, items.size, Size.largest()) == items.sorted()
+
+  tight = tightly_packed(counts)
+  expect orderless.encode_tight(items) == tight
+  expect orderless.decode(tight, items.size, Size.largest()) == items.sorted()
 }
 
 // Item i is i's digits, and occurs `counts[i]` times.
@@ -171,13 +261,45 @@ fn expect_counts_agree(counts: [Int]) {
   borrowed = entries.map(entry => Entry { item: entry.item, count: entry.count })
   expect orderless.encode_counts(borrowed) == expected
   reader = Reader.new(expected, counts.sum(), Size.largest())
-  expect reader.list() == entries.sorted_by(entry => entry.item[..])
+  sorted = entries.sorted_by(entry => entry.item[..])
+  expect reader.list() == sorted
+
+  tight = tightly_packed(Map.of(entries, entry => (entry.item, entry.count)))
+  expect orderless.encode_counts_tight(borrowed) == tight
+  expect Reader.new(tight, counts.sum(), Size.largest()).list() == sorted
 }
 
 test "any items are packed as the format says" (items: List<List<u8>>) { expect_agreement(items) }
 
 test "repeats and prefixes are packed as the format says" (words: List<List<Piece>>) {
   expect_agreement(words.map(word => samples.item(word)))
+}
+
+test "a shared start and ending are packed as the format says" (words: List<List<Piece>>) {
+  expect_agreement(samples.file_names(words))
+}
+
+test "identifiers are packed as the format says" {
+  count = each(2, 5, 10, 30, 300)
+  expect_agreement(samples.text_uuids(count))
+  expect_agreement(samples.text_uuids(count) + ["", "null"] + samples.random_items(2, 50))
+  expect_agreement(List.filled_by(count, i => concat(["img/{i * i % 1009}5_thumb.jpg"])))
+}
+
+test "positions on each side of being worth listing are packed as the format says" {
+  // The shared start makes the tight form the smaller one, whatever follows.
+  items = samples.random_items(each(3, 8, 40, 200), 256).map(noise => {
+    List.filled(300, u8(7))
+      + List.filled_by(256, at => u8(Int(noise[at]) % (at + 1) * (1 + at % 3 * 2) % 256))
+  })
+
+  expect orderless.encode_tight(items)[0] == 1
+  expect_agreement(items)
+}
+
+test "a head that ends just at its limit is packed as the format says" {
+  count = each(63, 64, 65)
+  expect_agreement(samples.random_items(count, 40).map(item => item.map(byte => byte % 2)))
 }
 
 test "large splits, even and lopsided, are packed as the format says" {
