@@ -60,6 +60,22 @@ pub spec fn Interval.after_bits(self, bits: Size, count: BitCount) -> Interval {
   @after(Share { start: bits, size: 1, total: 1 << count })
 }
 
+pub spec fn Interval.after_below(self, number: Size, total: Total) -> Interval {
+  require number < total
+
+  @after(Share { start: number, size: 1, total })
+}
+
+pub proof fn a_byte_takes_eight_bits(interval: Interval, byte: Size) {
+  require byte < 256
+
+  claim interval.after_below(byte, 256).bits_spent() >= interval.bits_spent() + 8
+
+  step = interval.range / 256
+  prove halvings(step) == 8 + halvings(256 * step) by { unfold halvings(step) 9 }
+  narrower_is_halved_more(256 * step, interval.range)
+}
+
 // Looks at more bytes until the range is wide enough to divide.
 spec fn widened(low: Int, range: Int, size: Int) -> Interval {
   require 1 <= range <= full_range, size >= 0

@@ -201,6 +201,17 @@ pub inline fn Decoder.bits(edit self, count: BitCount) -> Size fails Damaged {
 }
 
 pub inline fn Decoder.below(edit self, total: Total) -> Size fails Damaged {
+  claim @bytes == old @bytes
+  claim every written: Size {
+    if written < total and (old self).interval().after_below(written, total).holds(@bytes) {
+      succeeds and result == written
+    }
+  }
+
+  claim if succeeds {
+    result < total and @interval() == (old self).interval().after_below(result, total)
+  }
+
   number = @peek(total)
   @consume(Share { start: number, size: 1, total })
   number

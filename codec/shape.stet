@@ -4,8 +4,8 @@
 
 part listing
 
-import ./adaptive { Number }
-import ./range_coder { Decoder, Encoder }
+import ./adaptive { Coded, Number }
+import ./range_coder { Decoder, Encoder, Interval }
 import ./wire { Damaged }
 
 pub type Radix = Int where 1 <= it <= 256
@@ -13,10 +13,29 @@ pub type Radix = Int where 1 <= it <= 256
 // The values of position `at` are `values[starts[at]..starts[at + 1]]`, in ascending order. A
 // position that lists none is open to all 256.
 pub type Shape { values: List<u8>, starts: List<Size> } where starts.size >= 1
+  claim @starts[0] == 0 and @starts[@starts.size - 1] == @values.size
+  claim every at in 0..@starts.size - 1 {
+    @starts[at] <= @starts[at + 1] <= @values.size
+      and is_listable(@values[@starts[at]..@starts[at + 1]])
+  }
+
+spec fn is_ascending(values: [u8]) -> Bool {
+  every j in 0..values.size {
+    every i in 0..j { values[i] < values[j] }
+  }
+}
+
+spec fn is_listable(values: [u8]) -> Bool { values.size <= 255 and is_ascending(values) }
 
 fn Shape.empty() -> Shape { Shape { values: [], starts: [0] } }
 
 fn Shape.add_position(edit self, listed: [u8]) {
+  proved require is_listable(listed)
+
+  claim @values == old @values + listed and @starts == old @starts + [@values.size]
+  claim every at in 0..(old self).size() { @listed(at) == (old self).listed(at) }
+  claim @listed((old self).size()) == listed
+
   @values.extend(listed)
   @starts.push(@values.size)
 }
@@ -26,6 +45,8 @@ pub fn Shape.size(self) -> Size { @starts.size - 1 }
 
 inline fn Shape.listed(self, at: Size) -> [u8] {
   require at < @size()
+
+  claim is_listable(result)
 
   @values[@starts[at]..@starts[at + 1]]
 }
@@ -38,6 +59,15 @@ pub spec fn Shape.fits(self, stem: [u8]) -> Bool {
   stem.size <= @size() and every at, byte in stem { @allows(at, byte) }
 }
 
+// How many of the first `size` positions are open.
+pub spec fn Shape.open_positions(self, size: Int) -> Int {
+  require 0 <= size <= @size()
+
+  claim result >= 0
+
+  if size == 0 { 0 } else { @open_positions(size - 1) + Int(@radix(size - 1) == 256) }
+}
+
 pub inline fn Shape.radix(self, at: Size) -> Radix {
   require at < @size()
 
@@ -48,21 +78,42 @@ pub inline fn Shape.radix(self, at: Size) -> Radix {
 pub inline fn Shape.digit(self, at: Size, byte: u8) -> Size {
   require at < @size()
 
+  claim if @allows(at, byte) { result < @radix(at) and @byte(at, result) == byte }
+
   listed = @listed(at)
   if listed.is_empty() { byte } else { listed.partition_point(value => value < byte) }
 }
 
 pub inline fn Shape.byte(self, at: Size, digit: Size) -> u8 {
   require at < @size()
+  proved require digit < @radix(at)
+
+  claim @allows(at, result)
 
   listed = @listed(at)
   if listed.is_empty() { u8(digit) } else { listed[digit] }
 }
 
+pub proof fn digits_keep_order(shape: Shape, at: Size, low: u8, high: u8) {
+  require shape.allows(at, low), shape.allows(at, high), low < high
+
+  claim shape.digit(at, low) < shape.digit(at, high)
+}
+
 pub fn Shape.of(take stems: List<[u8]>) -> Shape {
+  claim never panics
+  claim every stem in old stems { result.fits(stem) }
+  claim result.size() == 0 or any stem in old stems { stem.size == result.size() }
+
   var shape = Shape.empty()
   longest = stems.map(stem => stem.size).max() else 0
   for at in 0..longest {
+    invariant shape.size() == at
+    invariant every stem in old stems { stem.size < at or stems.has(stem) }
+    invariant every stem in old stems {
+      every i in 0..min(at, stem.size) { shape.allows(i, stem[i]) }
+    }
+
     // One long stem mustn't cost a visit to all the others for each of its bytes.
     stems.retain(stem => stem.size > at)
     var values = values_at(stems, at)
@@ -74,8 +125,16 @@ pub fn Shape.of(take stems: List<[u8]>) -> Shape {
 }
 
 fn values_at(stems: [[u8]], at: Size) -> List<u8> {
+  proved require every stem in stems { at < stem.size }
+
+  claim never panics
+  claim is_ascending(result) and every stem in stems { result.has(stem[at]) }
+
   var values = List<u8>(), is_seen = [false; 256]
-  for stem in stems {
+  for i, stem in stems {
+    invariant is_ascending(values) and every value: u8 { is_seen[value] == values.has(value) }
+    invariant every earlier in stems[..i] { is_seen[earlier[at]] }
+
     byte = stem[at]
     if is_seen[byte] { continue }
     is_seen[byte] = true
@@ -88,6 +147,10 @@ fn values_at(stems: [[u8]], at: Size) -> List<u8> {
 // A few random bytes cost more to list than they save. If they were listed anyway, enough such
 // positions would outweigh a shared start or ending. This estimate is part of the format.
 fn is_worth_listing(values: [u8], stems: Size) -> Bool {
+  require values.is_sorted()
+
+  claim never panics
+
   count = values.size
   if count is not 1..=255 { return false }
 
