@@ -68,8 +68,8 @@ pub fn encode_counts(take entries: List<Entry>) -> List<u8> fails CountOverflow 
   encode_bag(Bag.of(entries))
 }
 
-// Whether `packed` is the bag in either form. It begins with a varint, which is twice the count of
-// items, plus 1 for a tree.
+// Whether `packed` is the bag in any form. The two ordinary ones begin with a varint, which is
+// twice the count of items, plus 1 for a tree.
 pub spec fn is_packing_of(packed: [u8], items: Bag) -> Bool {
   opaque
 
@@ -77,11 +77,14 @@ pub spec fn is_packing_of(packed: [u8], items: Bag) -> Bool {
 
   plain_header = leb128.encoding(2 * items.total)
   tree_header = leb128.encoding(2 * items.total + 1)
+  tight_start = leb128.encoding(tight_header) + leb128.encoding(items.total)
   packed == plain_header + plain.form_of(items.entries)
     or (packed.starts_with(tree_header) and tree.is_form_of(packed[tree_header.size..], items))
+    or (packed.starts_with(tight_start) and tight.is_form_of(packed[tight_start.size..], items))
 }
 
-// Whether neither form of the bag is smaller than `packed`, which is the plain one if that ties.
+// Whether neither ordinary form of the bag is smaller than `packed`, which is the plain one if that
+// ties.
 pub spec fn is_smallest(packed: [u8], items: Bag) -> Bool {
   plain_header = leb128.encoding(2 * items.total)
   tree_header = leb128.encoding(2 * items.total + 1)
@@ -112,11 +115,21 @@ fn encode_bag(items: Bag) -> List<u8> {
 // that no item has at a position, and pays only once for a start or an ending that they all share.
 // It's slower, and returns just what `encode` does unless it can return less.
 pub fn encode_tight(items: [List<u8>]) -> List<u8> {
+  claim never panics
+  claim terminates
+
   encode_counts_tight(items.map(item => Entry { item })) catch _ { never }
 }
 
 // Takes entries as `encode_counts` does, and packs them as `encode_tight` does.
 pub fn encode_counts_tight(take entries: List<Entry>) -> List<u8> fails CountOverflow {
+  claim never panics
+  claim terminates
+  claim fails == ((old entries).sum(entry => entry.count) > Int.max_value())
+  claim if succeeds {
+    Bag.of(old entries) returns items and is_packing_of(result, items)
+  }
+
   encode_bag_tight(Bag.of(entries))
 }
 
@@ -125,6 +138,8 @@ pub fn encode_counts_tight(take entries: List<Entry>) -> List<u8> fails CountOve
 const tight_header = 1
 
 fn encode_bag_tight(items: Bag) -> List<u8> {
+  claim is_packing_of(result, items)
+
   ordinary = encode_bag(items)
   if items.total == 0 { return ordinary }
 
@@ -225,6 +240,7 @@ pub type Reader {
 }
   claim if @body is :plain(reader) { @remaining == reader.remaining }
   claim if @body is :tree(reader) { @remaining == reader.remaining() and reader.is_consistent() }
+  claim if @body is :tight(reader) { @remaining == reader.remaining() and reader.is_consistent() }
   claim if @body is :failed(:too_many_bytes(refusal)) { refusal.max_bytes == @max_bytes }
 
 type Body = plain(plain.Reader) | tree(tree.Reader) | tight(tight.Reader) | failed(ReadFailure)
@@ -237,7 +253,7 @@ pub spec fn Reader.holds(self, entries: [Entry]) -> Bool {
   match @body {
     :plain(reader) => reader.holds(entries)
     :tree(reader) => reader.holds(entries)
-    :tight(_) => false
+    :tight(reader) => reader.holds(entries)
     :failed(_) => false
   }
 }
@@ -261,7 +277,12 @@ pub spec fn Reader.failure(self) -> ReadFailure? {
 }
 
 spec fn claimed_count(packed: [u8]) -> Int? {
-  if leb128.end(packed, 0) > 0 { Int(leb128.first(packed)) / 2 } else { none }
+  if leb128.end(packed, 0) == 0 { return none }
+  if leb128.first(packed) != tight_header { return Int(leb128.first(packed)) / 2 }
+
+  rest = packed[leb128.end(packed, 0)..]
+  count = Int(leb128.first(rest))
+  if leb128.end(rest, 0) > 0 and count <= Int.max_value() { count } else { none }
 }
 
 // Refuses bytes that claim more than `max_items` items, counting repeats. `max_bytes` limits the
@@ -373,6 +394,9 @@ pub Reader is Iterator {
 
 inline fn Body.next(edit self) -> OwnedEntry? fails TooManyBytes | Damaged {
   proved require if self is :tree(reader) { reader.remaining() <= Int.max_value() }
+  proved require if self is :tight(reader) {
+    reader.remaining() <= Int.max_value() and reader.is_consistent()
+  }
 
   match edit self {
     :plain(reader) => reader.next()

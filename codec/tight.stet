@@ -4,12 +4,14 @@
 // has the shape of the stems, and then each stem with how often its item is repeated. The stems are
 // in the order of their items, which isn't always their own: `12_` sorts before `1_`.
 
+part tight_form
+
 import leb128
-import ./adaptive { Number }
-import ./bag { Bag, Count, Entry, OwnedEntry }
-import ./range_coder { Decoder, Encoder }
+import ./adaptive { Coded, Number }
+import ./bag { Bag, Count, Entry, OwnedEntry, after_first, is_canonical, is_first }
+import ./range_coder { Decoder, Encoder, Interval }
 import ./shape { Shape }
-import ./stems { Stems }
+import ./stems { Stems, max_open_positions_in_a_head, may_follow }
 import ./wire { Damaged, Input }
 
 // `repeats` counts each item's copies after its first. The lengths are those of the stems.
@@ -17,12 +19,22 @@ type Summary { distinct: Size, repeats: Count, shortest: Size, longest: Size }
   where distinct > 0 and shortest <= longest
 
 fn Summary.write(self, edit out: List<u8>) {
+  claim out == old out + @bytes()
+
   leb128.put(edit out, u64(@distinct))
   leb128.put(edit out, u64(@shortest))
   leb128.put(edit out, u64(@longest))
 }
 
 fn Summary.read(edit input: Input, total: Count) -> Summary fails Damaged {
+  claim if succeeds { result.distinct + result.repeats == total }
+  claim every written: Summary {
+    if written.distinct + written.repeats == total
+        and (old input.rest).starts_with(written.bytes()) {
+      succeeds and result == written and old input.rest == written.bytes() + input.rest
+    }
+  }
+
   distinct = input.varint_up_to(min(total, Size.largest()))
   shortest = input.varint_up_to(Size.largest())
   longest = input.varint_up_to(Size.largest())
@@ -33,7 +45,14 @@ fn Summary.read(edit input: Input, total: Count) -> Summary fails Damaged {
 // What a writer and a reader both know as they go through the entries.
 type Walk { stems: Stems, repeats: Number, entries_left: Size, repeats_left: Count }
 
+spec fn Walk.remaining(self) -> Int { @entries_left + @repeats_left }
+
+// Whether there's an entry left for any repeats that are left.
+spec fn Walk.is_consistent(self) -> Bool { @entries_left > 0 or @repeats_left == 0 }
+
 fn Walk.new(summary: Summary, take shape: Shape) -> Walk {
+  require summary.longest == shape.size()
+
   Walk {
     stems: Stems.new(shape, summary.distinct, summary.shortest),
     repeats: Number.new(),
@@ -51,49 +70,96 @@ fn Walk.min_repeats(self) -> Count {
 fn shared_ending(entries: [Entry]) -> [u8] {
   require entries.size > 0
 
-  var ending = entries[0].item
-  for entry in entries {
-    item = entry.item
-    var size = 0
-    while size < min(item.size, ending.size)
-        and item[item.size - 1 - size] == ending[ending.size - 1 - size] {
-      size += 1
-    }
+  claim never panics
+  claim every entry in entries { entry.item.ends_with(result) }
 
-    ending = ending[ending.size - size..]
+  var ending = entries[0].item
+  for at, entry in entries {
+    invariant every earlier in entries[..at] { earlier.item.ends_with(ending) }
+
+    ending = ending[ending.size - shared_ending_size(ending, entry.item)..]
   }
 
   ending
 }
 
+fn shared_ending_size(a: [u8], b: [u8]) -> Size {
+  claim result <= min(a.size, b.size) and a[a.size - result..] == b[b.size - result..]
+
+  var size = 0
+  while size < min(a.size, b.size) and a[a.size - 1 - size] == b[b.size - 1 - size] { size += 1 }
+  size
+}
+
+inline fn stem_of(item: [u8], ending_size: Size) -> [u8] {
+  require ending_size <= item.size
+
+  item[..item.size - ending_size]
+}
+
+// All that's written before the first entry.
+type Layout { summary: Summary, ending: [u8], shape: Shape }
+
+fn Layout.of(bag: Bag) -> Layout {
+  require bag.total > 0
+
+  claim never panics
+  claim result.describes(bag)
+
+  ending = shared_ending(bag.entries)
+  all_stems = bag.entries.map(entry => stem_of(entry.item, ending.size))
+  shortest = all_stems.map(stem => stem.size).min() else never
+  shape = Shape.of(all_stems)
+  distinct = bag.entries.size
+  summary = Summary { distinct, repeats: bag.total - distinct, shortest, longest: shape.size() }
+  Layout { summary, ending, shape }
+}
+
 pub fn write(edit out: List<u8>, bag: Bag) {
   require bag.total > 0
 
-  ending = shared_ending(bag.entries)
-  all_stems = bag.entries.map(entry => entry.item[..entry.item.size - ending.size])
-  shape = Shape.of(all_stems)
-  summary = Summary {
-    distinct: bag.entries.size,
-    repeats: bag.total - bag.entries.size,
-    shortest: all_stems.map(stem => stem.size).min() else never,
-    longest: shape.size(),
-  }
+  claim never panics
+  claim terminates
+  claim out.starts_with(old out) and is_form_of(out[old out.size..], bag)
+
+  layout = Layout.of(bag)
+  layout.summary.write(edit out)
+  wire.put_length_prefixed(edit out, layout.ending)
+  wire.put_length_prefixed(edit out, layout.coded_bytes(bag))
+  prove layout.gives(out[old out.size..], bag)
+}
+
+fn Layout.coded_bytes(self, bag: Bag) -> List<u8> {
+  proved require @describes(bag)
+
+  claim never panics
+  claim @interval(bag).ends_as(result)
 
   var encoder = Encoder.new()
-  shape.write(edit encoder)
+  @shape.write(edit encoder)
 
-  var walk = Walk.new(summary, shape), previous: [u8] = []
-  for at, stem in all_stems {
-    walk.write(edit encoder, previous, stem, bag.entries[at].count - 1)
+  var walk = Walk.new(@summary, @shape), previous: [u8] = []
+  for at, entry in bag.entries {
+    invariant walk.is_before(previous, bag.entries[at..], @ending)
+    invariant walk.rest_coded(encoder.interval(), previous, bag.entries[at..], @ending)
+      == @interval(bag)
+
+    proof first_entry(walk, encoder.interval(), previous, bag.entries[at..], @ending)
+    stem = stem_of(entry.item, @ending.size)
+    walk.write(edit encoder, previous, stem, entry.count - 1)
     previous = stem
   }
 
-  summary.write(edit out)
-  wire.put_length_prefixed(edit out, ending)
-  wire.put_length_prefixed(edit out, encoder.finish())
+  encoder.finish()
 }
 
 fn Walk.write(edit self, edit encoder: Encoder, previous: [u8], stem: [u8], repeats: Count) {
+  proved require @can_code(previous, stem, repeats)
+
+  spec coded = (old self).coded((old encoder).interval(), previous, stem, repeats)
+  claim never panics
+  claim self == coded.model and encoder.interval() == coded.interval
+
   @stems.write(edit encoder, previous, stem)
   @repeats.write(edit encoder, repeats, @min_repeats(), @repeats_left)
   @entries_left -= 1
@@ -102,6 +168,31 @@ fn Walk.write(edit self, edit encoder: Encoder, previous: [u8], stem: [u8], repe
 
 // Returns the next stem, and its item's repeats.
 fn Walk.read(edit self, edit decoder: Decoder, previous: [u8]) -> (List<u8>, Count) fails Damaged {
+  proved require @entries_left > 0, @stems.shape.fits(previous)
+
+  claim never panics
+  claim decoder.bytes == old decoder.bytes and @stems.shape == old @stems.shape
+  claim if succeeds {
+    @stems.shape.fits(result.0)
+      and @remaining() == (old self).remaining() - 1 - result.1
+      and @is_consistent()
+  }
+
+  claim every written: [u8] {
+    every written_repeats: Count {
+      if (old self).can_code(previous, written, written_repeats) {
+        coded = (old self).coded((old decoder).interval(), previous, written, written_repeats)
+        if coded.interval.holds(decoder.bytes) {
+          succeeds
+            and result.0 == written
+            and result.1 == written_repeats
+            and self == coded.model
+            and decoder.interval() == coded.interval
+        }
+      }
+    }
+  }
+
   stem = @stems.read(edit decoder, previous)
   repeats = @repeats.read(edit decoder, @min_repeats(), @repeats_left)
   @entries_left -= 1
@@ -112,19 +203,50 @@ fn Walk.read(edit self, edit decoder: Decoder, previous: [u8]) -> (List<u8>, Cou
 // `latest` is the last item that was returned, and `after` is what follows the coded bytes.
 pub type Reader { walk: Walk, decoder: Decoder, ending: [u8], latest: List<u8>?, after: Input }
 
+pub spec fn Reader.remaining(self) -> Int { @walk.remaining() }
+
+pub spec fn Reader.is_consistent(self) -> Bool {
+  @walk.is_consistent()
+    and if @latest is some(latest) {
+      latest.size >= @ending.size and @walk.stems.shape.fits(stem_of(latest, @ending.size))
+    }
+}
+
+// Whether the bytes that are left are what `write` wrote for these entries.
+pub spec fn Reader.holds(self, entries: [Entry]) -> Bool {
+  opaque
+
+  if not @is_consistent() { return false }
+  previous = latest_stem(@latest, @ending.size)
+  @walk.is_before(previous, entries, @ending)
+    and @walk.rest_coded(@decoder.interval(), previous, entries, @ending).ends_as(@decoder.bytes)
+    and @after.rest.is_empty()
+    and if @latest is some(latest) and entries.size > 0 { latest < entries[0].item }
+}
+
+inline fn latest_stem(latest: List<u8>?, ending_size: Size) -> [u8] {
+  if latest is some(item) { stem_of(item, ending_size) } else { [] }
+}
+
 // Whether the next item has to sort after this one.
 pub spec fn Reader.is_past(self, item: [u8]) -> Bool { @latest is some(latest) and latest == item }
 
-// A position takes a coded byte, in the shape if it lists values and otherwise in the longest stem,
-// unless it's one of these.
-const max_open_positions_in_a_head = 7
-
 pub fn Reader.new(take input: Input, total: Count) -> Reader fails Damaged {
+  claim never panics
+  claim if succeeds { result.remaining() == total and result.is_consistent() }
+  claim every bag: Bag {
+    if bag.total == total and is_form_of(old input.rest, bag) {
+      succeeds and result.holds(bag.entries)
+    }
+  }
+
   summary = Summary.read(edit input, total)
   ending = input.length_prefixed()
   coded = input.length_prefixed()
 
-  // Without this, a few bytes could claim a shape, or an item, that takes gigabytes.
+  // Without this, a few bytes could claim a shape, or an item, that takes gigabytes. A position
+  // that lists values takes a coded byte in the shape, and an open one takes one in the longest
+  // stem.
   if summary.longest > coded.size + max_open_positions_in_a_head { fail :malformed }
 
   var decoder = Decoder.new(coded)
@@ -133,13 +255,42 @@ pub fn Reader.new(take input: Input, total: Count) -> Reader fails Damaged {
 }
 
 pub fn Reader.next(edit self) -> OwnedEntry? fails Damaged {
+  proved require @remaining() <= Int.max_value(), @is_consistent()
+
+  claim never panics
+  claim if succeeds { @is_consistent() }
+  claim if succeeds and result is none { (old self).remaining() == 0 and @remaining() == 0 }
+  claim if succeeds and result is some(entry) {
+    entry.count > 0 and @remaining() == (old self).remaining() - entry.count
+  }
+
+  claim if succeeds and result is some(entry) {
+    @is_past(entry.item) and every earlier: [u8] {
+      if (old self).is_past(earlier) { earlier < entry.item }
+    }
+  }
+
+  claim every entries: [Entry] {
+    if (old self).holds(entries) {
+      succeeds and is_first(result, entries) and @holds(after_first(entries))
+    }
+  }
+
   if @walk.entries_left == 0 {
     if not @decoder.is_at_end() { fail :malformed }
     @after.expect_end()
     return none
   }
 
-  previous: [u8] = if @latest is some(latest) { latest[..latest.size - @ending.size] } else { [] }
+  previous = latest_stem(@latest, @ending.size)
+  prove every entries: [Entry] {
+    if @holds(entries) {
+      @walk.goes_on(@decoder.interval(), previous, entries, @ending)
+    }
+  } by {
+    first_entry(@walk, @decoder.interval(), previous, entries, @ending)
+  }
+
   (stem, repeats) = @walk.read(edit @decoder, previous)
   item = stem + @ending
   if @latest is some(latest) and item <= latest { fail :malformed }

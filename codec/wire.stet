@@ -55,6 +55,12 @@ pub fn Input.varint(edit self) -> u64 fails Damaged {
 pub fn Input.varint_up_to(edit self, most: Int) -> Int fails Damaged {
   require most >= 0
 
+  claim every number: Int {
+    if 0 <= number <= most and (old @rest).starts_with(leb128.encoding(number)) {
+      succeeds and result == number and old @rest == leb128.encoding(number) + @rest
+    }
+  }
+
   number = @varint()
   if number > u64(most) { fail :malformed }
   Int(number)
