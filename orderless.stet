@@ -159,6 +159,10 @@ pub fn decode(packed: [u8], max_items: Count, max_bytes: Size) -> List<List<u8>>
   claim never panics
   claim terminates
   claim (fails TooManyItems) == (claimed_count(packed) is some(count) and count > max_items)
+  claim if fails TooManyItems(refusal) {
+    refusal.claimed == claimed_count(packed) and refusal.max_items == max_items
+  }
+
   claim if fails TooManyItems { Reader.next never called }
   claim if succeeds {
     result.size == claimed_count(packed) and result.size <= max_items
@@ -268,6 +272,9 @@ pub spec fn Reader.is_past(self, item: [u8]) -> Bool {
   }
 }
 
+// The `max_bytes` that it was given.
+pub spec fn Reader.byte_limit(self) -> Int { @max_bytes }
+
 // How many more bytes of items it may return.
 pub spec fn Reader.bytes_allowed(self) -> Int { @room }
 
@@ -291,6 +298,10 @@ pub fn Reader.new(packed: [u8], max_items: Count, max_bytes: Size) -> Reader
     fails TooManyItems | Damaged {
   claim never panics
   claim (fails TooManyItems) == (claimed_count(packed) is some(count) and count > max_items)
+  claim if fails TooManyItems(refusal) {
+    refusal.claimed == claimed_count(packed) and refusal.max_items == max_items
+  }
+
   claim if succeeds {
     result.remaining == claimed_count(packed) and result.remaining <= max_items
   }

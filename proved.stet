@@ -2,7 +2,7 @@
 
 import leb128
 import ./codec/bag { Bag, Count, Entry, OwnedEntry, count_of }
-import ./orderless { TooManyBytes, TooManyItems }
+import ./orderless { Damaged, TooManyBytes, TooManyItems }
 
 // Decoding returns the items in sorted order, and only refuses them if they're beyond a limit.
 pub proof fn items_come_back(items: [List<u8>], max_items: Count, max_bytes: Size) {
@@ -140,6 +140,10 @@ pub proof fn only_counts_matter(a: List<Entry>, b: List<Entry>) {
     if orderless.encode_counts(b) returns second { first == second }
   }
 
+  claim if orderless.encode_counts_tight(a) returns first {
+    if orderless.encode_counts_tight(b) returns second { first == second }
+  }
+
   if Bag.of(a) returns first {
     if Bag.of(b) returns second { bag.same_counts_same_bag(first, second) }
   }
@@ -152,15 +156,24 @@ pub proof fn order_is_ignored(a: [List<u8>], b: [List<u8>]) {
     if orderless.encode(b) returns second { first == second }
   }
 
+  claim if orderless.encode_tight(a) returns first {
+    if orderless.encode_tight(b) returns second { first == second }
+  }
+
   only_counts_matter(a.map(item => Entry { item }), b.map(item => Entry { item }))
 }
 
-// So what's claimed of the bytes from `encode_counts` holds for those from `encode` too.
+// So what's claimed of the bytes from `encode_counts` holds for those from `encode` too, and
+// likewise for the tight calls.
 pub proof fn counts_stand_for_repeats(items: [List<u8>], entries: List<Entry>) {
   require every item: [u8] { items.count_of(item) == count_of(entries, item) }
 
   claim if orderless.encode(items) returns listed {
     if orderless.encode_counts(entries) returns counted { listed == counted }
+  }
+
+  claim if orderless.encode_tight(items) returns listed {
+    if orderless.encode_counts_tight(entries) returns counted { listed == counted }
   }
 
   only_counts_matter(items.map(item => Entry { item }), entries)
@@ -170,4 +183,103 @@ pub proof fn never_larger_than_a_list(items: [List<u8>]) {
   claim orderless.encode(items).size
     <= leb128.encoding(2 * items.size).size
       + items.sum(item => leb128.encoding(item.size).size + item.size)
+}
+
+// Tight packing gives fewer bytes than ordinary packing, or else the very same ones.
+pub proof fn tight_is_never_larger(entries: List<Entry>) {
+  claim if orderless.encode_counts(entries) returns ordinary {
+    if orderless.encode_counts_tight(entries) returns tight {
+      tight.size < ordinary.size or tight == ordinary
+    }
+  }
+}
+
+// Decoding gives the same items or the same failure, however they were packed.
+pub proof fn tight_decodes_the_same(entries: List<Entry>, max_items: Count, max_bytes: Size) {
+  claim if orderless.encode_counts(entries) returns ordinary {
+    if orderless.encode_counts_tight(entries) returns tight {
+      decoded(tight, max_items, max_bytes) == decoded(ordinary, max_items, max_bytes)
+    }
+  }
+}
+
+// All that a call can tell its caller.
+type Answer =
+  | items(List<List<u8>>)
+  | entry(OwnedEntry?)
+  | too_many_items(TooManyItems)
+  | too_many_bytes(TooManyBytes)
+  | damaged(Damaged)
+
+fn decoded(packed: [u8], max_items: Count, max_bytes: Size) -> Answer {
+  Answer.items(orderless.decode(packed, max_items, max_bytes)) catch failure {
+    match failure {
+      TooManyItems(refusal) => :too_many_items(refusal)
+      TooManyBytes(refusal) => :too_many_bytes(refusal)
+      Damaged(damage) => :damaged(damage)
+    }
+  }
+}
+
+inline fn next_answer(edit reader: orderless.Reader) -> Answer {
+  Answer.entry(reader.next()) catch failure {
+    match failure {
+      TooManyBytes(refusal) => :too_many_bytes(refusal)
+      Damaged(damage) => :damaged(damage)
+    }
+  }
+}
+
+// Whether the readers both have these entries left, or have failed in the same way.
+spec fn are_in_step(a: orderless.Reader, b: orderless.Reader, left: [Entry]) -> Bool {
+  a.byte_limit() == b.byte_limit()
+    and a.bytes_allowed() == b.bytes_allowed()
+    and a.remaining == b.remaining
+    and if a.failure() is none {
+      a.holds(left) and b.holds(left)
+    } else {
+      a.failure() == b.failure()
+    }
+}
+
+fn answer_alike(edit a: orderless.Reader, edit b: orderless.Reader) -> Bool {
+  claim every left: [Entry] {
+    if are_in_step(old a, old b, left) { result and are_in_step(a, b, bag.after_first(left)) }
+  }
+
+  next_answer(edit a) == next_answer(edit b)
+}
+
+// Readers of the two packings are refused in the same way, or else agree on every call, even after
+// a failure.
+pub fn tight_streams_the_same(
+  entries: List<Entry>,
+  max_items: Count,
+  max_bytes: Size,
+  calls: Size,
+) -> Bool {
+  claim never panics
+  claim if entries.sum(entry => entry.count) <= Int.max_value() { succeeds and result }
+
+  ordinary_bytes = orderless.encode_counts(entries)
+  tight_bytes = orderless.encode_counts_tight(entries)
+  var ordinary = orderless.Reader.new(
+    ordinary_bytes, max_items, max_bytes,
+  ) catch TooManyItems(refusal) {
+    _ = orderless.Reader.new(tight_bytes, max_items, max_bytes) catch TooManyItems(again) {
+      return again == refusal
+    }
+
+    return false
+  }
+
+  var tight = orderless.Reader.new(tight_bytes, max_items, max_bytes)
+  spec expected = Bag.of(entries).entries catch _ { [] }
+  for made in 0..calls {
+    invariant are_in_step(tight, ordinary, expected[min(made, expected.size)..])
+
+    if not answer_alike(edit tight, edit ordinary) { return false }
+  }
+
+  tight.remaining == ordinary.remaining
 }
