@@ -8,11 +8,14 @@ import codec
 import orderless
 import random
 import sha256
+import uuid
 
 const count = 1_000_000
 
 // The size of a bag's packed bytes, and the start of their SHA-256.
 data Fingerprint { size: Size, hash: Text }
+
+type Packing = ordinary | tight
 
 fn main() -> u8 {
   var rng = random.new(1)
@@ -52,18 +55,66 @@ fn main() -> u8 {
     }),
   ]
 
-  if passed.has(false) { 1 } else { 0 }
+  if passed.has(false) or check_shaped_bags().has(false) { 1 } else { 0 }
 }
+
+fn check_shaped_bags() -> List<Bool> {
+  var rng = random.new(2)
+  uuids = List.filled_by(count, _ => text_uuid(edit rng))
+  hashes = List.filled_by(count, _ => concat([codec.hex(random_bytes(edit rng, 20))]))
+  accounts = List.filled_by(count, _ => concat([rng.below(1_000_000_000_000).zero_pad(12)]))
+  urls = List.filled_by(count, _ => concat([
+    "https://example.org/users/{rng.below(10_000_000)}/profile.json",
+  ]))
+  keys = List.filled_by(count, i => concat(["user:{i}"]))
+  with_a_blob = uuids[..1000] + [random_bytes(edit rng, 20_000_000)]
+  shared = random_bytes(edit rng, 1_000_000)
+  wrapped = List.filled_by(10, i => concat([shared, "{i * i}", shared]))
+  [
+    check("text UUIDs", uuids, Fingerprint { size: 31_746_037, hash: "aeccf1c6cb41cbbf" }),
+    check_tight("text UUIDs", uuids, Fingerprint { size: 12_939_783, hash: "12b92b87ae479861" }),
+    check("hex hashes", hashes, Fingerprint { size: 35_746_223, hash: "24b4561bbc12fd1f" }),
+    check_tight("hex hashes", hashes, Fingerprint { size: 17_689_783, hash: "c5d740ee7d47ff2c" }),
+    check("12 digits", accounts, Fingerprint { size: 6_839_120, hash: "1e641e794231aea8" }),
+    check_tight("12 digits", accounts, Fingerprint { size: 2_672_399, hash: "70e19aeae4012efc" }),
+    check("URLs", urls, Fingerprint { size: 14_106_749, hash: "26c14d0ce3680105" }),
+    check_tight("URLs", urls, Fingerprint { size: 631_787, hash: "2da704b615628b3e" }),
+    check_tight("numbered keys", keys, Fingerprint { size: 123_814, hash: "0e1d5e0d081b9654" }),
+    check("UUIDs and 20 MB", with_a_blob, Fingerprint {
+      size: 20_034_199,
+      hash: "4e1a75ceae5bbc57",
+    }),
+    check_tight("UUIDs and 20 MB", with_a_blob, Fingerprint {
+      size: 20_015_394,
+      hash: "ecd4605006e529f6",
+    }),
+    check_tight("1 MB at each end", wrapped, Fingerprint {
+      size: 2_000_039,
+      hash: "564ad2d27eb64243",
+    }),
+  ]
+}
+
+fn text_uuid(edit rng: random.Rng) -> List<u8> { concat(["{uuid.v4(random_bytes(edit rng, 16))}"]) }
 
 fn random_bytes(edit rng: random.Rng, length: Size) -> List<u8> {
   List.filled_by(length, _ => u8(rng.below(256)))
 }
 
 // Prints a line of sizes and times, and one for each thing that's wrong.
-fn check(name: Str, items: [List<u8>], expected: Fingerprint) -> Bool {
+fn check(
+  name: Str,
+  items: [List<u8>],
+  expected: Fingerprint,
+  packing: Packing = :ordinary,
+) -> Bool {
   own_size = items.sum(item => item.size)
   started = Clock.monotonic()
-  packed = orderless.encode(items)
+  packed = match packing {
+    :ordinary => orderless.encode(items)
+    :tight => orderless.encode_tight(items)
+  }
+
   encoded = Clock.monotonic()
   restored = orderless.decode(packed, max_items: items.size, max_bytes: own_size)
   decoded = Clock.monotonic()
@@ -82,6 +133,10 @@ fn check(name: Str, items: [List<u8>], expected: Fingerprint) -> Bool {
   stopped = stops_at_half(packed, restored)
   if not stopped { Console.print("  WRONG STOP") }
   found == expected and came_back and stopped
+}
+
+fn check_tight(name: Str, items: [List<u8>], expected: Fingerprint) -> Bool {
+  check("{name}, tight", items, expected, :tight)
 }
 
 // Whether a Reader with room for just half of the different items returns those, and then fails.
