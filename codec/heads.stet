@@ -46,11 +46,11 @@ proof fn heads_keep_order(shape: Shape, previous: [u8], stem: [u8], size: Int) {
   }
 }
 
-proof fn few_open_positions(shape: Shape, size: Int) {
+proof fn heads_hold_few_bits(shape: Shape, size: Int) {
   require 0 <= size <= shape.size(), span_of(shape, size) <= Size.largest()
 
-  claim shape.open_positions(size) <= max_open_positions_in_a_head
-  claim pow256(shape.open_positions(size)) <= span_of(shape, size)
+  claim shape.least_bits(size) <= max_head_bits
+  claim 1 << shape.least_bits(size) <= span_of(shape, size)
 
-  if size > 0 { few_open_positions(shape, size - 1) }
+  if size > 0 { heads_hold_few_bits(shape, size - 1) }
 }

@@ -19,7 +19,7 @@ inline fn Shape.count_context(self, at: Size) -> Size {
 
 // The interval once the shape has been written.
 pub spec fn Shape.coded(self, interval: Interval) -> Interval {
-  claim result.bits_spent() >= interval.bits_spent() + 8 * (@size() - @open_positions(@size()))
+  claim result.bits_spent() >= interval.bits_spent() + 8 * @size() - @least_bits(@size())
 
   @coded_from(0, Listing.new(), interval)
 }
@@ -30,9 +30,9 @@ spec fn Shape.coded_from(self, at: Int, listing: Listing, interval: Interval) ->
   require 0 <= at <= @size()
   decreases @size() - at
 
-  spec open = @open_positions(@size()) - @open_positions(at)
+  spec left_to_stems = @least_bits(@size()) - @least_bits(at)
   claim result.is_within(interval)
-  claim result.bits_spent() >= interval.bits_spent() + 8 * (@size() - at - open)
+  claim result.bits_spent() >= interval.bits_spent() + 8 * (@size() - at) - left_to_stems
 
   if at == @size() { return interval }
   coded = listing.coded(interval, @count_context(at), @listed(at))
@@ -125,13 +125,16 @@ spec fn Shape.is_start_of(self, whole: Shape) -> Bool {
   @starts.is_prefix_of(whole.starts) and @values.is_prefix_of(whole.values)
 }
 
-pub fn Shape.read(edit decoder: Decoder, size: Size) -> Shape fails Damaged {
+// Reads `size` positions, and stops as soon as they've listed more than `max_values`.
+pub fn Shape.read(edit decoder: Decoder, size: Size, max_values: Int) -> Shape fails Damaged {
   claim never panics
   claim decoder.bytes == old decoder.bytes
   claim if succeeds { result.size() == size }
   claim every written: Shape {
     coded = written.coded((old decoder).interval())
-    if written.size() == size and coded.holds(decoder.bytes) {
+    if written.size() == size
+        and written.value_count() <= max_values
+        and coded.holds(decoder.bytes) {
       succeeds and result == written and decoder.interval() == coded
     }
   }
@@ -141,12 +144,15 @@ pub fn Shape.read(edit decoder: Decoder, size: Size) -> Shape fails Damaged {
     invariant shape.size() == at and decoder.bytes == old decoder.bytes
     invariant every written: Shape {
       coded = written.coded((old decoder).interval())
-      if written.size() == size and coded.holds(decoder.bytes) {
+      if written.size() == size
+          and written.value_count() <= max_values
+          and coded.holds(decoder.bytes) {
         shape.is_start_of(written) and written.coded_from(at, listing, decoder.interval()) == coded
       }
     }
 
     shape.read_position(edit listing, edit decoder)
+    if shape.values.size > max_values { fail :malformed }
   }
 
   shape

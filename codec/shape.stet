@@ -59,13 +59,21 @@ pub spec fn Shape.fits(self, stem: [u8]) -> Bool {
   stem.size <= @size() and every at, byte in stem { @allows(at, byte) }
 }
 
-// How many of the first `size` positions are open.
-pub spec fn Shape.open_positions(self, size: Int) -> Int {
-  require 0 <= size <= @size()
+// How many values its positions list in all.
+pub spec fn Shape.value_count(self) -> Int { @values.size }
 
+// A digit takes 8 bits at an open position, and at least 1 wherever there's a choice.
+pub spec fn Shape.least_bits_at(self, at: Size) -> Int {
+  require at < @size()
+
+  if @radix(at) == 256 { 8 } else { Int(@radix(at) > 1) }
+}
+
+// The same, for all of the first `size` positions.
+pub spec fn Shape.least_bits(self, size: Int) -> Int {
   claim result >= 0
 
-  if size == 0 { 0 } else { @open_positions(size - 1) + Int(@radix(size - 1) == 256) }
+  if 0 < size <= @size() { @least_bits(size - 1) + @least_bits_at(size - 1) } else { 0 }
 }
 
 pub inline fn Shape.radix(self, at: Size) -> Radix {
@@ -104,11 +112,18 @@ pub fn Shape.of(take stems: List<[u8]>) -> Shape {
   claim never panics
   claim every stem in old stems { result.fits(stem) }
   claim result.size() == 0 or any stem in old stems { stem.size == result.size() }
+  claim result.value_count()
+    <= result.size() + (old stems).sum(stem => result.least_bits(stem.size))
 
   var shape = Shape.empty()
   longest = stems.map(stem => stem.size).max() else 0
   for at in 0..longest {
     invariant shape.size() == at
+    invariant stems == (old stems).filter(stem => stem.size >= at)
+    invariant every i in 0..at {
+      shape.listed(i).size <= (old stems).count(stem => stem.size > i)
+    }
+
     invariant every stem in old stems { stem.size < at or stems.has(stem) }
     invariant every stem in old stems {
       every i in 0..min(at, stem.size) { shape.allows(i, stem[i]) }
@@ -116,12 +131,43 @@ pub fn Shape.of(take stems: List<[u8]>) -> Shape {
 
     // One long stem mustn't cost a visit to all the others for each of its bytes.
     stems.retain(stem => stem.size > at)
+    proof longer_stems_are_left(old stems, at)
     var values = values_at(stems, at)
     if not is_worth_listing(values, stems.size) { values.clear() }
     shape.add_position(values)
   }
 
+  proof values_are_paid_for(shape, old stems, longest)
   shape
+}
+
+proof fn longer_stems_are_left(stems: [[u8]], at: Int) {
+  spec left = stems.filter(stem => stem.size >= at).filter(stem => stem.size > at)
+  claim left == stems.filter(stem => stem.size >= at + 1)
+  claim left.size == stems.count(stem => stem.size > at)
+}
+
+// Where there's a choice of values, each is in some stem, and costs that at least a bit.
+proof fn values_are_paid_for(shape: Shape, stems: [[u8]], size: Int) {
+  require 0 <= size <= shape.size()
+  require every at in 0..size { shape.listed(at).size <= stems.count(stem => stem.size > at) }
+
+  claim shape.starts[size] <= size + stems.sum(stem => shape.least_bits(min(size, stem.size)))
+
+  if size > 0 {
+    values_are_paid_for(shape, stems, size - 1)
+    one_more_position(shape, stems, size - 1)
+  }
+}
+
+proof fn one_more_position(shape: Shape, stems: [[u8]], at: Size) {
+  require at < shape.size()
+
+  spec choices = if shape.radix(at) > 1 { stems.count(stem => stem.size > at) } else { 0 }
+  claim stems.sum(stem => shape.least_bits(min(at + 1, stem.size)))
+    >= stems.sum(stem => shape.least_bits(min(at, stem.size))) + choices
+
+  if stems.size > 0 { one_more_position(shape, stems[1..], at) }
 }
 
 fn values_at(stems: [[u8]], at: Size) -> List<u8> {
@@ -129,6 +175,7 @@ fn values_at(stems: [[u8]], at: Size) -> List<u8> {
 
   claim never panics
   claim is_ascending(result) and every stem in stems { result.has(stem[at]) }
+  claim result.size <= stems.size
 
   var values = List<u8>(), is_seen = [false; 256]
   for i, stem in stems {
@@ -150,6 +197,7 @@ fn is_worth_listing(values: [u8], stems: Size) -> Bool {
   require values.is_sorted()
 
   claim never panics
+  claim if result { values.size <= 255 }
 
   count = values.size
   if count is not 1..=255 { return false }

@@ -42,7 +42,7 @@ fn expect_round_trip(positions: [List<u8>]) -> Size {
   bytes = encoder.finish()
 
   var decoder = Decoder.new(bytes)
-  expect Shape.read(edit decoder, positions.size) == shape
+  expect Shape.read(edit decoder, positions.size, max_values: shape.values.size) == shape
   expect decoder.is_at_end()
   bytes.size
 }
@@ -68,5 +68,5 @@ test "a list that goes on past 255 is refused" {
   bytes = encoder.finish()
 
   var decoder = Decoder.new(bytes)
-  expect Shape.read(edit decoder, 1) fails :malformed
+  expect Shape.read(edit decoder, 1, max_values: 255) fails :malformed
 }

@@ -37,7 +37,7 @@ const strides_per_stem = 4
 
 // Below this, one more digit leaves a span within a Size.
 const span_limit = 1 << 48
-pub const max_open_positions_in_a_head = 7
+pub const max_head_bits = 56
 
 fn Head.of(shape: Shape, count: Size, length: Size) -> Head {
   require count > 0, length <= shape.size()
@@ -93,15 +93,15 @@ pub spec fn Stems.coded(self, interval: Interval, previous: [u8], stem: [u8]) ->
   require @can_code(previous, stem)
 
   spec after_length = @lengths.coded(interval, stem.size, @shortest, @shape.size()).interval
-  spec open_after_head = @shape.open_positions(stem.size) - max_open_positions_in_a_head
   claim result.model.shape == @shape and result.model.shortest == @shortest
   claim result.interval.is_within(interval) and result.interval.is_within(after_length)
-  claim result.interval.bits_spent() >= interval.bits_spent() + 8 * open_after_head
+  claim result.interval.bits_spent()
+    >= interval.bits_spent() + @shape.least_bits(stem.size) - max_head_bits
 
   length = @lengths.coded(interval, stem.size, @shortest, @shape.size())
   head = Head.of(@shape, @count, stem.size)
   proof heads_keep_order(@shape, previous, stem, head.size)
-  proof few_open_positions(@shape, head.size)
+  proof heads_hold_few_bits(@shape, head.size)
   gap = number_of(@shape, stem, head.size) - number_of(@shape, previous, head.size)
   stepped = head.gap_coded(@strides, length.interval, gap)
   Coded {
@@ -128,9 +128,9 @@ spec fn digits_coded(shape: Shape, interval: Interval, stem: [u8], at: Int) -> I
   require shape.fits(stem), 0 <= at <= stem.size
   decreases stem.size - at
 
-  spec open = shape.open_positions(stem.size) - shape.open_positions(at)
+  spec least_bits = shape.least_bits(stem.size) - shape.least_bits(at)
   claim result.is_within(interval)
-  claim result.bits_spent() >= interval.bits_spent() + 8 * open
+  claim result.bits_spent() >= interval.bits_spent() + least_bits
 
   if at == stem.size { return interval }
   digit = shape.digit(at, stem[at])

@@ -11,7 +11,7 @@ import ./adaptive { Coded, Number }
 import ./bag { Bag, Count, Entry, OwnedEntry, after_first, is_canonical, is_first }
 import ./range_coder { Decoder, Encoder, Interval }
 import ./shape { Shape }
-import ./stems { Stems, max_open_positions_in_a_head, may_follow }
+import ./stems { Stems, max_head_bits, may_follow }
 import ./wire { Damaged, Input }
 
 // `repeats` counts each item's copies after its first. The lengths are those of the stems.
@@ -247,10 +247,14 @@ pub fn Reader.new(take input: Input, total: Count) -> Reader fails Damaged {
   // Without this, a few bytes could claim a shape, or an item, that takes gigabytes. A position
   // that lists values takes a coded byte in the shape, and an open one takes one in the longest
   // stem.
-  if summary.longest > coded.size + max_open_positions_in_a_head { fail :malformed }
+  if summary.longest > coded.size + max_head_bits / 8 { fail :malformed }
+
+  // Values are cheap to list. But where there's a choice of them, each is in some stem, and takes
+  // at least a bit of that one's head or of the coded bytes.
+  max_values = summary.longest + 8 * coded.size + max_head_bits * summary.distinct
 
   var decoder = Decoder.new(coded)
-  shape = Shape.read(edit decoder, summary.longest)
+  shape = Shape.read(edit decoder, summary.longest, max_values)
   Reader { walk: Walk.new(summary, shape), decoder, ending, latest: none, after: input }
 }
 

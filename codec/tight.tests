@@ -100,6 +100,16 @@ test "a few bytes can't claim a long shape" {
   expect Reader.new(Input { rest: forged(1, 0, longest, zeros) }, 1) fails :malformed
 }
 
+test "a shape can't list far more values than its items could have" {
+  // Each of the 1000 positions lists 64 values, in little more than a byte.
+  items = List.filled_by(64, value => List.filled(1000, u8(value)))
+  var encoder = Encoder.new()
+  Shape.of(items.map(item => item[..])).write(edit encoder)
+  bytes = forged(64, 0, 1000, encoder.finish())
+  expect Reader.new(Input { rest: bytes }, 64) fails :malformed
+  expect_items_round_trip(items)
+}
+
 test "an item that doesn't sort after the one before is refused" {
   bytes = forged(2, 0, 0, [0])
   var reader = Reader.new(Input { rest: bytes }, 2)

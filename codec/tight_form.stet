@@ -46,6 +46,10 @@ spec fn Walk.is_before(self, previous: [u8], entries: [Entry], ending: [u8]) -> 
     and (entries.is_empty() or may_follow(previous, stem_of(entries[0].item, ending.size)))
 }
 
+spec fn least_bits(shape: Shape, entry: Entry, ending: [u8]) -> Int {
+  shape.least_bits(entry.item.size - ending.size)
+}
+
 // The interval after the last entry.
 spec fn Walk.rest_coded(
   self,
@@ -61,9 +65,14 @@ spec fn Walk.rest_coded(
 
   claim result.is_within(interval)
   claim every entry in entries {
-    open = @stems.shape.open_positions(entry.item.size - ending.size)
-    result.bits_spent() >= interval.bits_spent() + 8 * (open - max_open_positions_in_a_head)
+    result.bits_spent()
+      >= interval.bits_spent() + least_bits(@stems.shape, entry, ending) - max_head_bits
   }
+
+  claim result.bits_spent()
+    >= interval.bits_spent()
+      + entries.sum(entry => least_bits(@stems.shape, entry, ending))
+      - max_head_bits * entries.size
 
   first = entries.first() else return interval
   proof first_entry(self, interval, previous, entries, ending)
@@ -118,13 +127,17 @@ spec fn Layout.describes(self, bag: Bag) -> Bool {
   @summary.longest == @shape.size()
     and Walk.new(@summary, @shape).is_before([], bag.entries, @ending)
     and any entry in bag.entries { entry.item.size - @ending.size == @shape.size() }
+    and @shape.value_count()
+      <= @shape.size() + bag.entries.sum(entry => least_bits(@shape, entry, @ending))
 }
 
 spec fn Layout.interval(self, bag: Bag) -> Interval {
   require @describes(bag)
 
-  // So the reader's limit on the longest stem never refuses a true bag.
-  claim @shape.size() <= result.size + 1 + max_open_positions_in_a_head
+  // So the reader's limits on a shape never refuse a true bag.
+  claim @shape.size() <= result.size + 1 + max_head_bits / 8
+  claim @shape.value_count()
+    <= @shape.size() + 8 * (result.size + 1) + max_head_bits * @summary.distinct
 
   Walk.new(@summary, @shape).rest_coded(@shape.coded(Interval.whole()), [], bag.entries, @ending)
 }
