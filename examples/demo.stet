@@ -1,4 +1,4 @@
-// Packs a batch of random identifiers and a bag of words, reads each back, and shows both limits.
+// Packs random identifiers, URLs and a bag of words, reads each back, and shows both limits.
 
 import orderless
 
@@ -7,6 +7,15 @@ fn main() {
   packed_ids = orderless.encode(ids)
   restored = orderless.decode(packed_ids, max_items: 10_000, max_bytes: 80_000)
   Console.print("{restored.size} ids: {8 * ids.size} bytes end to end, {packed_ids.size} packed")
+
+  // These have a shape, so tight packing does far better. It's read in just the same way.
+  urls = List.filled_by(10_000, _ => concat([
+    "https://example.org/users/{Random.below(10_000_000)}/profile.json",
+  ]))
+  ordinary = orderless.encode(urls)
+  tight = orderless.encode_tight(urls)
+  sorted_urls = orderless.decode(tight, max_items: 10_000, max_bytes: 500_000)
+  Console.print("{sorted_urls.size} URLs: {ordinary.size} bytes packed, {tight.size} tightly")
 
   // Entries borrow their items, so the words aren't copied.
   words = "to be or not to be".words().map(word => orderless.Entry { item: word })
