@@ -54,7 +54,7 @@ The *ending* is the longest that all the items share, which may be empty or all 
 
 The coded bytes use the tree form's numbers, flags and symbols. They hold the shape, and then each different item's stem and repeats, in the sorted order of the whole items. Repeats are coded as in the tree form, from a set of flags of their own.
 
-A reader refuses a longest stem of more than 7 bytes over the coded length. No true one is that long, since each position takes a coded byte unless it's open and in a head.
+A reader refuses a shape that the coded bytes couldn't have paid for. If there are `c` of those, the longest stem has at most `c + 7` bytes, and the shape lists at most `longest + 8 * c + 56 * n` values in all. Every true bag is within both.
 
 ### The shape
 Each position of the longest stem either *lists* the byte values that the stems have there, or is *open* and lists none. A byte's *digit* is its place in the ascending list, from 0, and the position's *radix* is the size of the list. At an open position, the digit is the byte and the radix is 256. A start that all the stems share is just a run of positions that list one value.

@@ -22,7 +22,8 @@ None.
 16. A version from before tight packing never reads tight bytes as other items.
 
 ## Other rules
-- If the two forms are the same size, the plain one is used.
+- If the plain form and the tree are the same size, the plain one is used.
 - An entry whose count is 0 is left out, as if it hadn't been given.
 - A reader accepts some bytes that the writer wouldn't produce, such as a plain form where a tree is smaller. So only compare bags by bytes that this package wrote, with both packed the ordinary way or both tightly.
 - From bytes that were cut short, a Reader returns only true entries before it fails.
+- Tight bytes that were cut short are refused by `Reader.new`, before any entry is returned.

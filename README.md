@@ -1,7 +1,7 @@
 # orderless
 A Stet package that packs sets and bags of byte strings without spending anything on their order.
 
-Random identifiers won't compress, but a list of n of them spends log2(n!) bits on an order. This package sorts the items, and records only how many go left at each bit. That saves about 2.3 bytes an item on a million. Items may repeat and have any lengths. [FORMAT.md](FORMAT.md) gives the exact bytes.
+Random identifiers won't compress, but a list of n of them spends log2(n!) bits on an order. This package sorts the items, and records only how many go left at each bit. That saves about 2.3 bytes an item on a million. Items may repeat and have any lengths. For identifiers that have a shape, such as UUIDs as text, there's also [tight packing](#tight-packing). [FORMAT.md](FORMAT.md) gives the exact bytes.
 
 ## Using it
 Add it with `stet add PATH/TO/THIS/FOLDER local/orderless`.
@@ -30,14 +30,15 @@ fn main() {
 |-|-|
 | `encode(items)` | Packs a list of byte strings. |
 | `encode_counts(entries)` | Packs borrowed items with their counts. It fails with `CountOverflow` if those add up to more than an Int holds. |
+| `encode_tight(items)`, `encode_counts_tight(entries)` | The same two, but they also use the items' shape if that makes the result smaller. |
 | `decode(packed, max_items, max_bytes)` | Returns every item in sorted order, with its repeats. |
 | `Reader.new(packed, max_items, max_bytes)` | Streams each different item once, with its count, in sorted order. Its `remaining` is how many are still to come, counting repeats. |
 
-Reading fails with `TooManyItems`, `TooManyBytes` or `Damaged`.
+Both ways of reading open ordinary and tight bytes, without being told which. Reading fails with `TooManyItems`, `TooManyBytes` or `Damaged`.
 
 **Limits.** A megabyte can stand for hundreds of gigabytes of items, so both ways of reading require both limits. Reaching a limit exactly is allowed.
 - `max_items` counts repeats, and is checked first. Empty items cost no bytes but do take memory, and only `max_items` limits those.
-- `max_bytes` limits the bytes of the items that are handed back. `decode` counts every copy. A Reader counts each different item once, whatever its count, so if you make the copies yourself, limit those too.
+- `max_bytes` limits the bytes of the items that are handed back, including any bytes that they share. `decode` counts every copy. A Reader counts each different item once, whatever its count, so if you make the copies yourself, limit those too.
 - A Reader returns each entry that fits. The call that would take it over `max_bytes` fails with `TooManyBytes`, and leaves `remaining` as it was. So does every call after that, even if a later item would fit. Damage that's found in reading an entry is `Damaged`, whatever length the entry claims.
 - For no limit, on bytes that you trust, pass `max_items: Int.max_value(), max_bytes: Size.largest()`.
 
@@ -60,17 +61,40 @@ The first two are within 11 bytes of their own size less log2(n!) bits. Bags of 
 
 For just a few items, the plain sorted form is usually smaller, and is used in place of the tree. It's the count, and then each item after its length, with repeats written out.
 
-"Smaller than any list" means that the order isn't paid for. It's no promise to beat a compressed list: xz takes 364,436 bytes for the last row's sorted lines. Patterns inside the items aren't searched for, and a prefix is only saved when more than 32 different items share it.
+"Smaller than any list" means that the order isn't paid for. It's no promise to beat a compressed list: xz takes 364,436 bytes for the last row's sorted lines. Ordinary packing doesn't look for patterns inside the items, and only saves a prefix when more than 32 different items share it.
+
+## Tight packing
+Tight packing finds two things from the items themselves, and still doesn't pay for their order:
+- **Which byte values occur at each position,** counted from an item's start. A position with ten values costs about 3.32 bits an item, whatever they are. The list of those values is stored once, and a position stays at eight bits if its list looks like it would cost more than it saves.
+- **A start and an ending that all the items share.** Each is stored once, however few the items are and whatever their lengths.
+
+**Choose it** for text UUIDs, hashes in hex, numbers, URLs, padded fields and the like. **Choose ordinary packing** for random bytes, or when time matters more than size. Tight packing is never larger, since it tries both and returns the ordinary bytes unless it can beat them. On identifiers, it takes two to four times as long to pack and to read. On very long items the difference is far greater: with one random item of 20 MB, packing takes 0.8 s in place of 0.005 s, and reading 0.4 s.
+
+| A million items | Ordinary | Tight | Encode, ordinary and tight | Decode, ordinary and tight |
+|-|-:|-:|-:|-:|
+| Version 4 UUIDs as text | 31,746,037 | 12,939,783 | 0.35 s, 1.3 s | 0.1 s, 0.4 s |
+| 40 hex digits | 35,746,223 | 17,689,783 | 0.35 s, 1.3 s | 0.15 s, 0.45 s |
+| 12 decimal digits | 6,839,120 | 2,672,399 | 0.25 s, 0.6 s | 0.1 s, 0.25 s |
+| `https://example.org/users/N/profile.json`, for a random N below 10,000,000 | 14,106,749 | 631,787 | 0.3 s, 1.1 s | 0.15 s, 0.5 s |
+| `user:0` to `user:999999` | 756,775 | 123,814 | 0.15 s, 0.3 s | 0.05 s, 0.2 s |
+
+**It finds no other pattern.** It doesn't use how often each value occurs, how one position depends on another, or text that moves about between fields of varying length.
+
+**A stray item can make all the others cost more,** since it adds its values to their positions, and shortens the start and the ending that all share. 100,000 of those URLs take about 102,000 bytes, and 448,000 with `null` among them. So pack different kinds of identifier separately.
+
+A Reader of tight bytes holds their shape, as well as one item. The shape takes about 9 bytes for each byte of the longest item, and one for each value that it lists. It's refused as damaged if it's larger than the packed bytes and the count of items could account for, so a few bytes can't claim a large one.
 
 ## What's proved
-These hold for bags of any size, in the plain form or the tree, short of running out of memory. proved.stet states the laws that span several calls.
+These hold for bags of any size, in any of the three forms, short of running out of memory. proved.stet states the laws that span several calls.
 
-Of bytes that came from `encode` or `encode_counts`:
+Of bytes that came from ordinary or tight packing:
 - Within the limits, `decode` returns exactly the items that were packed, in sorted order, each as many times as it was packed. A Reader returns each of them once, in sorted order, with its exact count.
 - They're never refused as `Damaged`. They're refused with `TooManyItems` just when there are more than `max_items` items. Otherwise `decode` fails with `TooManyBytes` just when the items' lengths add up to more than `max_bytes`, and a Reader just when the different items' lengths do. A Reader first returns every entry before the one that goes over.
-- The same items give the same bytes from either function, in any order, and however their counts are divided among entries.
-- An encoding is the smaller of the two forms, and is the plain one if they tie. So it's never larger than a list that has a count, and then each item after its length.
-- Encoding never panics or loops forever. `encode_counts` fails just when the counts add up to more than an Int holds.
+- With either packing, the same items give the same bytes as a list or with counts, in any order, and however their counts are divided among entries.
+- An ordinary encoding is the smaller of the plain form and the tree, and is the plain one if they tie. So it's never larger than a list that has a count, and then each item after its length.
+- A tight encoding is smaller than the ordinary one, or else is exactly the same bytes.
+- Under any limits, reading the tight bytes gives just what reading the ordinary ones does. That covers `decode`'s items or failure, and each of a Reader's answers and its `remaining`.
+- Encoding never panics or loops forever. `encode_counts` and `encode_counts_tight` fail just when the counts add up to more than an Int holds.
 
 Of any bytes at all:
 - `decode` and `Reader.new` fail with `TooManyItems` exactly when the header, which is the count at the start of the bytes, claims more than `max_items`, and do so before any item is unpacked.
@@ -81,9 +105,11 @@ Of any bytes at all:
 - Neither `decode` nor a Reader can panic or loop forever. That doesn't say how long they take.
 
 ## What's only tested
-- That the bytes follow FORMAT.md, and so that stored bytes go on opening. The proofs show that today's writer and reader agree, and would still pass if both changed together. The bytes are compared with a slow encoder that shares no code with the package, on generated bags, on counts of every width, and on single splits of up to 2^34 items, or 2^56 if they're lopsided. The sizes and hashes of eight large bags, including those above, are fixed in test/large_bags.stet.
+- That the bytes follow FORMAT.md, and so that stored bytes go on opening. The proofs show that today's writer and reader agree, and would still pass if both changed together. The bytes are compared with a slow encoder that shares no code with the package, on generated bags, on counts of every width, and on single splits of up to 2^34 items, or 2^56 if they're lopsided. The sizes and hashes of twenty packings of large bags, including those above, are fixed in test/large_bags.stet.
 - That the order's bits are really saved.
+- That tight packing saves what's described above, and that the tight form is used whenever it's smaller.
+- That tight bytes begin as a tree of no items would, which earlier versions refuse.
 - That bytes which are cut short or have more after them are refused, and that a Reader returns only true entries from bytes that were cut short.
 - That damaged bytes only give `TooManyBytes` if the items read from them exceed the limit, and that damage in an entry is reported even if the entry claims to be too long.
 - That a call without `max_bytes` doesn't compile.
-- That a tree which claims far more different items than its bytes could tell apart is refused at once.
+- That a tree which claims far more different items than its bytes could tell apart is refused at once, and that a shape which is too large for its bytes is refused. That these limits never refuse what was packed is proved.
