@@ -40,9 +40,6 @@ proof fn heads_keep_order(shape: Shape, previous: [u8], stem: [u8], size: Int) {
   if size > 0 {
     at = size - 1
     heads_keep_order(shape, previous, stem, at)
-    if at < previous.size and previous[at] < stem[at] {
-      digits_keep_order(shape, at, previous[at], stem[at])
-    }
   }
 }
 

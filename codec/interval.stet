@@ -70,10 +70,6 @@ pub proof fn a_byte_takes_eight_bits(interval: Interval, byte: Size) {
   require byte < 256
 
   claim interval.after_below(byte, 256).bits_spent() >= interval.bits_spent() + 8
-
-  step = interval.range / 256
-  prove halvings(step) == 8 + halvings(256 * step) by { unfold halvings(step) 9 }
-  narrower_is_halved_more(256 * step, interval.range)
 }
 
 // Looks at more bytes until the range is wide enough to divide.

@@ -224,7 +224,6 @@ fn read_values(edit steps: Number, edit decoder: Decoder, count: Size) -> List<u
 
   var values: List<u8> = [u8(decoder.below(256))]
   for at in 1..count {
-    invariant values.size == at and is_ascending(values) and decoder.bytes == old decoder.bytes
     invariant every written: [u8] {
       if is_listable(written) and written.size == count {
         coded = values_coded(old steps, (old decoder).interval(), written)

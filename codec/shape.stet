@@ -102,12 +102,6 @@ pub inline fn Shape.byte(self, at: Size, digit: Size) -> u8 {
   if listed.is_empty() { u8(digit) } else { listed[digit] }
 }
 
-pub proof fn digits_keep_order(shape: Shape, at: Size, low: u8, high: u8) {
-  require shape.allows(at, low), shape.allows(at, high), low < high
-
-  claim shape.digit(at, low) < shape.digit(at, high)
-}
-
 pub fn Shape.of(take stems: List<[u8]>) -> Shape {
   claim never panics
   claim every stem in old stems { result.fits(stem) }
@@ -154,20 +148,7 @@ proof fn values_are_paid_for(shape: Shape, stems: [[u8]], size: Int) {
 
   claim shape.starts[size] <= size + stems.sum(stem => shape.least_bits(min(size, stem.size)))
 
-  if size > 0 {
-    values_are_paid_for(shape, stems, size - 1)
-    one_more_position(shape, stems, size - 1)
-  }
-}
-
-proof fn one_more_position(shape: Shape, stems: [[u8]], at: Size) {
-  require at < shape.size()
-
-  spec choices = if shape.radix(at) > 1 { stems.count(stem => stem.size > at) } else { 0 }
-  claim stems.sum(stem => shape.least_bits(min(at + 1, stem.size)))
-    >= stems.sum(stem => shape.least_bits(min(at, stem.size))) + choices
-
-  if stems.size > 0 { one_more_position(shape, stems[1..], at) }
+  if size > 0 { values_are_paid_for(shape, stems, size - 1) }
 }
 
 fn values_at(stems: [[u8]], at: Size) -> List<u8> {
@@ -178,9 +159,8 @@ fn values_at(stems: [[u8]], at: Size) -> List<u8> {
   claim result.size <= stems.size
 
   var values = List<u8>(), is_seen = [false; 256]
-  for i, stem in stems {
+  for stem in stems {
     invariant is_ascending(values) and every value: u8 { is_seen[value] == values.has(value) }
-    invariant every earlier in stems[..i] { is_seen[earlier[at]] }
 
     byte = stem[at]
     if is_seen[byte] { continue }

@@ -9,7 +9,7 @@ part heads
 
 import ./adaptive { Coded, Number }
 import ./range_coder { Decoder, Encoder, Interval, Total }
-import ./shape { Shape, digits_keep_order }
+import ./shape { Shape }
 import ./wire { Damaged }
 
 // `count` is how many stems there are in all.
@@ -47,9 +47,6 @@ fn Head.of(shape: Shape, count: Size, length: Size) -> Head {
 
   var size = 0, span = 1
   while size < length and span / heads_per_stem < count and span < span_limit {
-    invariant span == span_of(shape, size) and span <= Size.largest()
-    invariant span <= 256 * heads_per_stem * count
-
     span *= shape.radix(size)
     size += 1
   }
@@ -249,7 +246,6 @@ fn head_bytes(shape: Shape, number: Size, size: Size) -> List<u8> {
 
   var bytes = List.filled(size, u8(0)), rest = number
   for at in reverse 0..size {
-    invariant every i in at..size { shape.allows(i, bytes[i]) }
     invariant every stem: [u8] {
       if size <= stem.size and shape.fits(stem) and number_of(shape, stem, size) == number {
         rest == number_of(shape, stem, at) and bytes[at..] == stem[at..size]

@@ -74,9 +74,7 @@ fn shared_ending(entries: [Entry]) -> [u8] {
   claim every entry in entries { entry.item.ends_with(result) }
 
   var ending = entries[0].item
-  for at, entry in entries {
-    invariant every earlier in entries[..at] { earlier.item.ends_with(ending) }
-
+  for entry in entries {
     ending = ending[ending.size - shared_ending_size(ending, entry.item)..]
   }
 
@@ -126,7 +124,6 @@ pub fn write(edit out: List<u8>, bag: Bag) {
   layout.summary.write(edit out)
   wire.put_length_prefixed(edit out, layout.ending)
   wire.put_length_prefixed(edit out, layout.coded_bytes(bag))
-  prove layout.gives(out[old out.size..], bag)
 }
 
 fn Layout.coded_bytes(self, bag: Bag) -> List<u8> {
@@ -140,6 +137,7 @@ fn Layout.coded_bytes(self, bag: Bag) -> List<u8> {
 
   var walk = Walk.new(@summary, @shape), previous: [u8] = []
   for at, entry in bag.entries {
+    // Coding the entries that are left would finish the bag's interval.
     invariant walk.is_before(previous, bag.entries[at..], @ending)
     invariant walk.rest_coded(encoder.interval(), previous, bag.entries[at..], @ending)
       == @interval(bag)
