@@ -62,6 +62,7 @@ pub fn encode_counts(take entries: List<Entry>) -> List<u8> fails CountOverflow 
   claim if succeeds {
     Bag.of(old entries) returns items
       and is_packing_of(result, items)
+      and is_ordinary(result)
       and is_smallest(result, items)
   }
 
@@ -83,6 +84,10 @@ pub spec fn is_packing_of(packed: [u8], items: Bag) -> Bool {
     or (packed.starts_with(tight_start) and tight.is_form_of(packed[tight_start.size..], items))
 }
 
+pub spec fn is_ordinary(packed: [u8]) -> Bool {
+  not packed.starts_with(leb128.encoding(tight_header))
+}
+
 // Whether neither ordinary form of the bag is smaller than `packed`, which is the plain one if that
 // ties.
 pub spec fn is_smallest(packed: [u8], items: Bag) -> Bool {
@@ -95,7 +100,7 @@ pub spec fn is_smallest(packed: [u8], items: Bag) -> Bool {
 }
 
 fn encode_bag(items: Bag) -> List<u8> {
-  claim is_packing_of(result, items) and is_smallest(result, items)
+  claim is_packing_of(result, items) and is_ordinary(result) and is_smallest(result, items)
 
   header = 2 * u64(items.total)
   var out = List<u8>()
