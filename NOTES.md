@@ -10,7 +10,7 @@ None.
 4. I don't pay for an order, and never get more bytes than the plain sorted form takes.
 5. Bytes that claim more items than my limit are refused before any item is unpacked.
 6. No bytes, however damaged, crash or hang the program that reads them.
-7. Bytes that I packed are only refused if they're really beyond a limit that I gave, and a Reader first gives me every entry before the one that goes over my limit on bytes.
+7. Bytes that I packed are only refused if they're really beyond a limit that I gave, and a Reader first gives me every entry before the one that goes over my limit on bytes, whether I read singly or in batches.
 8. Packing doesn't crash or hang, whatever the items are.
 9. Bytes that I stored go on opening, and the same items go on giving those bytes, in every later version. That goes for tight bytes too.
 10. Whatever the bytes are, neither `decode` nor a Reader, over all its calls, hands me more bytes of items than my limit.
@@ -20,6 +20,8 @@ None.
 14. The same items give the same tight bytes, however I list them.
 15. Under small limits, a few bytes can't make a reader spend much time or memory, whatever shape they claim.
 16. A version from before tight packing never reads tight bytes as other items.
+17. A batch never has more entries than I asked for.
+18. No entry comes twice or out of order, however I mix batches and single entries.
 
 ## Other rules
 - If the plain form and the tree are the same size, the plain one is used.
@@ -27,3 +29,5 @@ None.
 - A reader accepts some bytes that the writer wouldn't produce, such as a plain form where a tree is smaller. So only compare bags by bytes that this package wrote, with both packed the ordinary way or both tightly.
 - From bytes that were cut short, a Reader returns only true entries before it fails.
 - Tight bytes that were cut short are refused by `Reader.new`, before any entry is returned.
+- A batch is full unless it's the last, and a full one doesn't read past its last entry. Once the entries have run out, every batch is empty.
+- If a batch meets the limit on bytes or damage after it has gathered some entries, it returns those, and the next call fails. So no entry is lost, and a failure never looks like the end.
