@@ -17,6 +17,9 @@ pub type Bag = bag.Bag
 // A number of items, which can't be negative.
 pub type Count = bag.Count
 
+// How many entries to read at once.
+pub type BatchSize = Int where it >= 1
+
 // A borrowed `item`, and the `count` of times that it occurs, which is 1 unless it's given.
 pub type Entry = bag.Entry
 
@@ -234,7 +237,7 @@ fn push_copies(edit items: List<List<u8>>, take entry: OwnedEntry) {
   items.push(take entry.item)  // The last one needs no copy.
 }
 
-// Streams the items back in sorted order, and holds only one at a time.
+// Streams the items back in sorted order, singly or in batches, and holds only one at a time.
 //
 //     for entry in orderless.Reader.new(packed, max_items: 1_000_000, max_bytes: 16_000_000) { … }
 pub type Reader {
@@ -298,7 +301,7 @@ spec fn claimed_count(packed: [u8]) -> Int? {
 }
 
 // Refuses bytes that claim more than `max_items` items, counting repeats. `max_bytes` limits the
-// sum of the lengths of the items that `next` returns, so it counts each different item once.
+// sum of the lengths of the items that it returns, so it counts each different item once.
 pub fn Reader.new(packed: [u8], max_items: Count, max_bytes: Size) -> Reader
     fails TooManyItems | Damaged {
   claim never panics
@@ -406,6 +409,30 @@ pub Reader is Iterator {
 
     found
   }
+}
+
+// Returns the next `size` entries, as `next` would, or fewer if they're the last. Only an empty
+// batch means that all were read, since a batch that meets a failure after its first entry returns
+// the entries before it, and leaves the failure for the next call.
+//
+//     loop {
+//       batch = reader.next_batch(1000)
+//       if batch.is_empty() { break }
+//       …
+//     }
+pub fn Reader.next_batch(edit self, size: BatchSize) -> List<OwnedEntry>
+    fails TooManyBytes | Damaged {
+  first = @next() else return []
+
+  // No room is reserved, since `size` and `remaining` may both be far more than there are entries.
+  var batch: List<OwnedEntry> = [first]
+  while batch.size < size {
+    // The failure isn't lost, since `next` gives it again.
+    entry = (@next() catch _ { none }) else break
+    batch.push(entry)
+  }
+
+  batch
 }
 
 inline fn Body.next(edit self) -> OwnedEntry? fails TooManyBytes | Damaged {
