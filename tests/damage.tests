@@ -1,7 +1,7 @@
 // Bytes that were cut, extended, changed or made up.
 
 import leb128
-import orderless { OwnedEntry, Reader }
+import orderless { BatchSize, OwnedEntry, ReadFailure, Reader }
 import ../codec/samples { Piece }
 
 const no_limit = Int.max_value()
@@ -146,6 +146,72 @@ test "a reader with no room left still reports damage in the next entry" {
     (entries, _) = read_until_failure(packed[..size])
     expect_same_until_over(packed[..size], entries.sum(entry => entry.item.size))
   }
+}
+
+type Call = single | batch(BatchSize)
+type Answer = entries(List<OwnedEntry>) | failed(ReadFailure)
+
+fn answer(edit reader: Reader, call: Call) -> Answer {
+  Answer.entries(match call {
+    :single => if reader.next() is some(entry) { [entry] } else { [] }
+    :batch(size) => reader.next_batch(size)
+  }) catch failure {
+    match failure {
+      orderless.TooManyBytes(refusal) => :failed(:too_many_bytes(refusal))
+      orderless.Damaged(damage) => :failed(:damaged(damage))
+    }
+  }
+}
+
+// Reads the bytes singly, and expects the calls to share out just those entries, and then to give
+// the answer that ended them.
+fn expect_same_as_singly(packed: [u8], max_bytes: Size, calls: [Call]) {
+  var singly = Reader.new(packed, no_limit, max_bytes) catch orderless.Damaged(_) { return }
+  var reader = copy singly, remaining = singly.remaining, entries = List<OwnedEntry>()
+  var ending = answer(edit singly, :single)
+  while ending is :entries([entry]) {
+    entries.push(entry)
+    ending = answer(edit singly, :single)
+  }
+
+  var left = entries[..]
+  for call in calls + [:batch(no_limit), :batch(1), :single] {
+    wanted = match call {
+      :single => 1
+      :batch(size) => size
+    }
+
+    due = left[..min(wanted, left.size)]
+    left = left[due.size..]
+    remaining -= due.sum(entry => entry.count)
+    expect answer(edit reader, call) == if due.is_empty() { ending } else { :entries(due) }
+    expect reader.remaining == remaining
+  }
+}
+
+test "any mix of batches and single entries gives what reading singly does, even after damage" (
+  words: List<List<Piece>>,
+  flipped_bit: Size?,
+  max_bytes: u8?,
+  calls: List<Call>,
+) {
+  var packed = packed_each_way(words)
+  if flipped_bit is some(bit) { packed[bit / 8 % packed.size] ^= u8(1) << (bit % 8) }
+  expect_same_as_singly(packed, if max_bytes is some(limit) { limit } else { any_size }, calls)
+}
+
+test "batches lose no entry, wherever the bytes are cut or changed, or the limit falls" {
+  packed = each(sample(), tight_sample(), orderless.encode(["a", "bc", "bc", "def"]))
+  calls: List<Call> = [:batch(2), :single, :batch(1), :batch(7), :single, :batch(30)]
+  for at in 0..packed.size {
+    var damaged = copy packed
+    damaged[at] ^= 1
+    expect_same_as_singly(damaged, any_size, calls)
+    expect_same_as_singly(packed[..at], any_size, calls)
+  }
+
+  own_size = Reader.new(packed, no_limit, any_size).list().sum(entry => entry.item.size)
+  for max_bytes in 0..=own_size { expect_same_as_singly(packed, max_bytes, calls) }
 }
 
 test "a made-up tree is refused, or gives a sorted bag" (
