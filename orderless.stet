@@ -6,7 +6,7 @@
 pub module
 
 import leb128
-import ./codec/bag { after_first, bytes_in, is_first, listed, repeated }
+import ./codec/bag { after_first, bytes_in, is_ascending, is_first, is_start_of, listed, repeated }
 import ./codec/plain
 import ./codec/tight
 import ./codec/tree
@@ -422,11 +422,78 @@ pub Reader is Iterator {
 //     }
 pub fn Reader.next_batch(edit self, size: BatchSize) -> List<OwnedEntry>
     fails TooManyBytes | Damaged {
+  claim never panics
+  claim terminates
+  claim if succeeds { result.size <= size }
+  claim if succeeds and result.is_empty() { old @remaining == 0 }
+  claim if succeeds and result.size < size { @remaining == 0 or @failure() is not none }
+
+  // A full batch doesn't read past its last entry.
+  claim Reader.next.calls.size <= size
+
+  claim if succeeds { result.all(entry => entry.count > 0) }
+  claim @remaining == old @remaining - if succeeds { result.sum(entry => entry.count) } else { 0 }
+  claim @max_bytes == old @max_bytes
+  claim @room == old @room - if succeeds { result.sum(entry => entry.item.size) } else { 0 }
+  claim if fails TooManyBytes(refusal) { refusal.max_bytes == @max_bytes }
+
+  // Whatever the bytes are, each item sorts after the one before.
+  claim if succeeds { is_ascending(result) }
+  claim if succeeds and result.size > 0 {
+    @is_past(result[result.size - 1].item) and every previous: [u8] {
+      if (old self).is_past(previous) { previous < result[0].item }
+    }
+  }
+
+  // Of what was packed, only an entry that goes over the limit cuts a batch short.
+  claim every entries: [Entry] {
+    if (old self).holds(entries) {
+      if entries.size > 0 and entries[0].item.size > old @room {
+        fails TooManyBytes
+      } else {
+        succeeds
+          and is_start_of(result, entries)
+          and if result.size == min(size, entries.size) {
+            @holds(entries[result.size..])
+          } else {
+            entries[result.size].item.size > @room and @failure() is some(:too_many_bytes(_))
+          }
+      }
+    }
+  }
+
+  // A failure is final.
+  claim if fails Damaged(damage) { @failure() == ReadFailure.damaged(damage) }
+  claim if fails TooManyBytes(refusal) { @failure() == ReadFailure.too_many_bytes(refusal) }
+  claim if (old self).failure() is some(:damaged(damage)) {
+    fails Damaged(again) and again == damage
+  }
+
+  claim if (old self).failure() is some(:too_many_bytes(refusal)) {
+    fails TooManyBytes(again) and again == refusal
+  }
+
   first = @next() else return []
 
   // No room is reserved, since `size` and `remaining` may both be far more than there are entries.
   var batch: List<OwnedEntry> = [first]
   while batch.size < size {
+    invariant 1 <= batch.size <= size and Reader.next.calls.size == batch.size
+    invariant batch.all(entry => entry.count > 0)
+    invariant @remaining == old @remaining - batch.sum(entry => entry.count)
+    invariant @max_bytes == old @max_bytes
+    invariant @room == old @room - batch.sum(entry => entry.item.size)
+    invariant is_ascending(batch) and @is_past(batch[batch.size - 1].item)
+    invariant every previous: [u8] {
+      if (old self).is_past(previous) { previous < batch[0].item }
+    }
+
+    invariant every entries: [Entry] {
+      if (old self).holds(entries) {
+        is_start_of(batch, entries) and @holds(entries[batch.size..])
+      }
+    }
+
     // The failure isn't lost, since `next` gives it again.
     entry = (@next() catch _ { none }) else break
     batch.push(entry)

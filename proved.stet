@@ -1,7 +1,7 @@
 // The laws of packing and unpacking, in terms of what their callers pass.
 
 import leb128
-import ./codec/bag { Bag, Count, Entry, OwnedEntry, count_of }
+import ./codec/bag { Bag, Count, Entry, OwnedEntry, count_of, is_start_of }
 import ./orderless { Damaged, TooManyBytes, TooManyItems }
 
 // Decoding returns the items in sorted order, and only refuses them if they're beyond a limit.
@@ -105,12 +105,6 @@ pub fn entries_that_fit_come_back(
   }
 
   found
-}
-
-spec fn is_start_of(found: [OwnedEntry], entries: [Entry]) -> Bool {
-  found.size <= entries.size and every i, each in found {
-    each.item == entries[i].item and each.count == entries[i].count
-  }
 }
 
 // Whatever the bytes are, all that a Reader returns is within the limit, even if its caller carries

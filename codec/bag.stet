@@ -48,6 +48,16 @@ pub spec fn is_first(found: OwnedEntry?, entries: [Entry]) -> Bool {
   found is some(entry) and entry.item == first.item and entry.count == first.count
 }
 
+pub spec fn is_start_of(found: [OwnedEntry], entries: [Entry]) -> Bool {
+  found.size <= entries.size and every i, each in found {
+    each.item == entries[i].item and each.count == entries[i].count
+  }
+}
+
+pub spec fn is_ascending(found: [OwnedEntry]) -> Bool {
+  every i in 1..found.size { found[i - 1].item < found[i].item }
+}
+
 pub spec fn after_first(entries: [Entry]) -> [Entry] { entries[min(1, entries.size)..] }
 
 pub spec fn prefixed_size(item: [u8]) -> Int { leb128.encoding(item.size).size + item.size }
