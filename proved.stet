@@ -1,8 +1,8 @@
 // The laws of packing and unpacking, in terms of what their callers pass.
 
 import leb128
-import ./codec/bag { Bag, Count, Entry, OwnedEntry, count_of, is_start_of }
-import ./orderless { Damaged, TooManyBytes, TooManyItems }
+import ./codec/bag { Bag, Count, Entry, OwnedEntry, count_of, is_ascending, is_start_of }
+import ./orderless { BatchSize, Damaged, TooManyBytes, TooManyItems }
 
 // Decoding returns the items in sorted order, and only refuses them if they're beyond a limit.
 pub proof fn items_come_back(items: [List<u8>], max_items: Count, max_bytes: Size) {
@@ -107,21 +107,92 @@ pub fn entries_that_fit_come_back(
   found
 }
 
+// So does a loop that reads batches until one is empty, and it only fails if an entry goes over.
+pub fn batches_that_fit_come_back(
+  entries: List<Entry>,
+  max_items: Count,
+  max_bytes: Size,
+  size: BatchSize,
+) -> (List<OwnedEntry>, Bool) {
+  spec expected = Bag.of(entries).entries catch _ { [] }
+
+  claim never panics
+  claim terminates
+  claim succeeds == (entries.sum(entry => entry.count) <= max_items)
+  claim if succeeds {
+    (found, went_over) = result
+    is_start_of(found, expected) and went_over == (found.size < expected.size)
+  }
+
+  claim if succeeds and result.0.size < expected.size {
+    result.0.sum(entry => entry.item.size) + expected[result.0.size].item.size > max_bytes
+  }
+
+  packed = orderless.encode_counts(entries)
+  var reader = orderless.Reader.new(packed, max_items, max_bytes), found = List<OwnedEntry>()
+  loop {
+    decreases expected.size - found.size
+    invariant is_start_of(found, expected)
+    invariant found.sum(each => each.item.size) + reader.bytes_allowed() == max_bytes
+    invariant reader.holds(expected[found.size..])
+      or (reader.failure() is some(:too_many_bytes(_))
+        and found.size < expected.size
+        and expected[found.size].item.size > reader.bytes_allowed())
+
+    batch = reader.next_batch(size) catch TooManyBytes(_) { return (found, true) }
+    if batch.is_empty() { return (found, false) }
+    found.append(batch)
+  }
+}
+
+// One call of a Reader.
+pub type Call = single | batch(BatchSize)
+
+inline fn read_entries(edit reader: orderless.Reader, call: Call) -> List<OwnedEntry> {
+  match call {
+    :single => if reader.next() is some(entry) { [entry] } else { [] }
+    :batch(size) => reader.next_batch(size)
+  }
+}
+
 // Whatever the bytes are, all that a Reader returns is within the limit, even if its caller carries
 // on after a failure.
 pub fn never_more_than_max_bytes(
   packed: [u8],
   max_items: Count,
   max_bytes: Size,
-  calls: Size,
+  calls: [Call],
 ) -> List<OwnedEntry> {
   claim if succeeds { result.sum(entry => entry.item.size) <= max_bytes }
 
   var reader = orderless.Reader.new(packed, max_items, max_bytes), found = List<OwnedEntry>()
-  for _ in 0..calls {
+  for call in calls {
     invariant found.sum(each => each.item.size) + reader.bytes_allowed() == max_bytes
 
-    if (reader.next() catch _ { none }) is some(entry) { found.push(entry) }
+    found.append(read_entries(edit reader, call) catch _ { [] })
+  }
+
+  found
+}
+
+// Whatever the bytes are, and however the calls are mixed, no entry comes twice or out of order,
+// and `remaining` falls by just the counts that are returned.
+pub fn never_twice_or_out_of_order(
+  edit reader: orderless.Reader,
+  calls: [Call],
+) -> List<OwnedEntry> {
+  claim is_ascending(result)
+  claim reader.remaining == old reader.remaining - result.sum(entry => entry.count)
+
+  var found = List<OwnedEntry>()
+  for call in calls {
+    invariant is_ascending(found)
+    invariant found.is_empty()
+      or reader.remaining == 0
+      or reader.is_past(found[found.size - 1].item)
+    invariant reader.remaining == old reader.remaining - found.sum(entry => entry.count)
+
+    found.append(read_entries(edit reader, call) catch _ { [] })
   }
 
   found
