@@ -272,6 +272,7 @@ pub proof fn tight_decodes_the_same(entries: List<Entry>, max_items: Count, max_
 type Answer =
   | items(List<List<u8>>)
   | entry(OwnedEntry?)
+  | batch(List<OwnedEntry>)
   | too_many_items(TooManyItems)
   | too_many_bytes(TooManyBytes)
   | damaged(Damaged)
@@ -286,8 +287,11 @@ fn decoded(packed: [u8], max_items: Count, max_bytes: Size) -> Answer {
   }
 }
 
-inline fn next_answer(edit reader: orderless.Reader) -> Answer {
-  Answer.entry(reader.next()) catch failure {
+inline fn next_answer(edit reader: orderless.Reader, call: Call) -> Answer {
+  match call {
+    :single => Answer.entry(reader.next())
+    :batch(size) => Answer.batch(reader.next_batch(size))
+  } catch failure {
     match failure {
       TooManyBytes(refusal) => :too_many_bytes(refusal)
       Damaged(damage) => :damaged(damage)
@@ -307,12 +311,42 @@ spec fn are_in_step(a: orderless.Reader, b: orderless.Reader, left: [Entry]) -> 
     }
 }
 
-fn answer_alike(edit a: orderless.Reader, edit b: orderless.Reader) -> Bool {
+// How many entries each reader returned, or none if their answers differ.
+fn answer_alike(edit a: orderless.Reader, edit b: orderless.Reader, call: Call) -> Size? {
   claim every left: [Entry] {
-    if are_in_step(old a, old b, left) { result and are_in_step(a, b, bag.after_first(left)) }
+    if are_in_step(old a, old b, left) {
+      result is some(count) and count <= left.size and are_in_step(a, b, left[count..])
+    }
   }
 
-  next_answer(edit a) == next_answer(edit b)
+  answer = next_answer(edit a, call)
+  other = next_answer(edit b, call)
+
+  // If one batch were shorter, the entry that didn't fit in it would have fitted in the other.
+  prove every left: [Entry] {
+    if are_in_step(old a, old b, left) and answer is :batch(first) and other is :batch(second) {
+      first == second
+    }
+  } by {
+    if answer is :batch(first) and other is :batch(second) {
+      compare_starts(first, second, left)
+      compare_starts(second, first, left)
+    }
+  }
+
+  if answer != other { return none }
+  if answer is :batch(batch) { batch.size } else { Int(answer is :entry(some(_))) }
+}
+
+proof fn compare_starts(a: [OwnedEntry], b: [OwnedEntry], entries: [Entry]) {
+  require is_start_of(a, entries), is_start_of(b, entries)
+
+  claim if a.size == b.size { a == b }
+  claim if a.size < b.size {
+    a.sum(entry => entry.item.size) + entries[a.size].item.size <= b.sum(entry => entry.item.size)
+  }
+
+  prove if a.size <= b.size { a == b[..a.size] }
 }
 
 // Readers of the two packings are refused in the same way, or else agree on every call, even after
@@ -321,7 +355,7 @@ pub fn tight_streams_the_same(
   entries: List<Entry>,
   max_items: Count,
   max_bytes: Size,
-  calls: Size,
+  calls: [Call],
 ) -> Bool {
   claim never panics
   claim if entries.sum(entry => entry.count) <= Int.max_value() { succeeds and result }
@@ -340,10 +374,13 @@ pub fn tight_streams_the_same(
 
   var tight = orderless.Reader.new(tight_bytes, max_items, max_bytes)
   spec expected = Bag.of(entries).entries catch _ { [] }
-  for made in 0..calls {
-    invariant are_in_step(tight, ordinary, expected[min(made, expected.size)..])
+  spec var entries_read = 0
+  for call in calls {
+    invariant 0 <= entries_read <= expected.size
+    invariant are_in_step(tight, ordinary, expected[entries_read..])
 
-    if not answer_alike(edit tight, edit ordinary) { return false }
+    count = answer_alike(edit tight, edit ordinary, call) else return false
+    spec entries_read += count
   }
 
   tight.remaining == ordinary.remaining
