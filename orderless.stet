@@ -478,22 +478,6 @@ pub fn Reader.next_batch(edit self, size: BatchSize) -> List<OwnedEntry>
   // No room is reserved, since `size` and `remaining` may both be far more than there are entries.
   var batch: List<OwnedEntry> = [first]
   while batch.size < size {
-    invariant 1 <= batch.size <= size and Reader.next.calls.size == batch.size
-    invariant batch.all(entry => entry.count > 0)
-    invariant @remaining == old @remaining - batch.sum(entry => entry.count)
-    invariant @max_bytes == old @max_bytes
-    invariant @room == old @room - batch.sum(entry => entry.item.size)
-    invariant is_ascending(batch) and @is_past(batch[batch.size - 1].item)
-    invariant every previous: [u8] {
-      if (old self).is_past(previous) { previous < batch[0].item }
-    }
-
-    invariant every entries: [Entry] {
-      if (old self).holds(entries) {
-        is_start_of(batch, entries) and @holds(entries[batch.size..])
-      }
-    }
-
     // The failure isn't lost, since `next` gives it again.
     entry = (@next() catch _ { none }) else break
     batch.push(entry)

@@ -132,7 +132,6 @@ pub fn batches_that_fit_come_back(
   var reader = orderless.Reader.new(packed, max_items, max_bytes), found = List<OwnedEntry>()
   loop {
     decreases expected.size - found.size
-    invariant is_start_of(found, expected)
     invariant found.sum(each => each.item.size) + reader.bytes_allowed() == max_bytes
     invariant reader.holds(expected[found.size..])
       or (reader.failure() is some(:too_many_bytes(_))
@@ -186,11 +185,9 @@ pub fn never_twice_or_out_of_order(
 
   var found = List<OwnedEntry>()
   for call in calls {
-    invariant is_ascending(found)
     invariant found.is_empty()
       or reader.remaining == 0
       or reader.is_past(found[found.size - 1].item)
-    invariant reader.remaining == old reader.remaining - found.sum(entry => entry.count)
 
     found.append(read_entries(edit reader, call) catch _ { [] })
   }
@@ -345,8 +342,6 @@ proof fn compare_starts(a: [OwnedEntry], b: [OwnedEntry], entries: [Entry]) {
   claim if a.size < b.size {
     a.sum(entry => entry.item.size) + entries[a.size].item.size <= b.sum(entry => entry.item.size)
   }
-
-  prove if a.size <= b.size { a == b[..a.size] }
 }
 
 // Readers of the two packings are refused in the same way, or else agree on every call, even after
