@@ -29,5 +29,3 @@ None.
 - A reader accepts some bytes that the writer wouldn't produce, such as a plain form where a tree is smaller. So only compare bags by bytes that this package wrote, with both packed the ordinary way or both tightly.
 - From bytes that were cut short, a Reader returns only true entries before it fails.
 - Tight bytes that were cut short are refused by `Reader.new`, before any entry is returned.
-- A batch is full unless it's the last, and a full one doesn't read past its last entry. Once the entries have run out, every batch is empty.
-- If a batch meets the limit on bytes or damage after it has gathered some entries, it returns those, and the next call fails. So no entry is lost, and a failure never looks like the end.

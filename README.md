@@ -33,18 +33,38 @@ fn main() {
 | `encode_tight(items)`, `encode_counts_tight(entries)` | The same two, but they also use the items' shape if that makes the result smaller. |
 | `decode(packed, max_items, max_bytes)` | Returns every item in sorted order, with its repeats. |
 | `Reader.new(packed, max_items, max_bytes)` | Streams each different item once, with its count, in sorted order. Its `remaining` is how many are still to come, counting repeats. |
+| `reader.next_batch(size)` | Returns a Reader's next `size` entries as a list. See [Batches](#batches). |
 
 Both ways of reading open ordinary and tight bytes, without being told which. Reading fails with `TooManyItems`, `TooManyBytes` or `Damaged`.
 
 **Limits.** A megabyte can stand for hundreds of gigabytes of items, so both ways of reading require both limits. Reaching a limit exactly is allowed.
 - `max_items` counts repeats, and is checked first. Empty items cost no bytes but do take memory, and only `max_items` limits those.
 - `max_bytes` limits the bytes of the items that are handed back, including any bytes that they share. `decode` counts every copy. A Reader counts each different item once, whatever its count, so if you make the copies yourself, limit those too.
-- A Reader returns each entry that fits. The call that would take it over `max_bytes` fails with `TooManyBytes`, and leaves `remaining` as it was. So does every call after that, even if a later item would fit. Damage that's found in reading an entry is `Damaged`, whatever length the entry claims.
+- A Reader returns each entry that fits. The call whose first entry would take it over `max_bytes` fails with `TooManyBytes`, and leaves `remaining` as it was. So does every call after that, even if a later item would fit. Damage that's found in reading an entry is `Damaged`, whatever length the entry claims.
 - For no limit, on bytes that you trust, pass `max_items: Int.max_value(), max_bytes: Size.largest()`.
 
-**Damage.** There's no checksum, and a changed byte often decodes as other items with no failure. Checking for that is the job of whatever stores or sends the bytes. A Reader may return some items before it finds damage, and only checks the end of the bytes when it's asked for an item after the last. So read until it returns none, as `for` does.
+**Damage.** There's no checksum, and a changed byte often decodes as other items with no failure. Checking for that is the job of whatever stores or sends the bytes. A Reader may return some items before it finds damage, and only checks the end of the bytes when it's asked for an item after the last. So read until it returns none, as `for` does, or an empty batch.
 
 examples/demo.stet is a program to start from. Build it with `stet build examples/demo.stet -o tmp/demo`.
+
+## Batches
+To stream entries many at a time, ask for batches until one is empty.
+
+```stet
+var reader = orderless.Reader.new(packed, max_items: 1_000_000, max_bytes: 16_000_000)
+loop {
+  batch = reader.next_batch(1000)
+  if batch.is_empty() { break }
+  insert_rows(batch)  // Each entry has an `item` and its `count`.
+}
+```
+
+- The size is at least 1, has no upper limit, and may differ from call to call. A smaller one is a bug in the caller, and panics. An entry takes one place, whatever its count.
+- Each batch is full, except that the last may be short. A full one doesn't read past its last entry. Once the entries have run out, every batch is empty.
+- `next_batch` and `next` can be mixed on one Reader. They share its `remaining` and the limits that it was opened with.
+- **Stop at an empty batch, and not at a short one.** If a batch meets `max_bytes` or damage after its first entry, it returns the entries before that, and the next call fails. So no entry is lost, but only an empty batch says that all is well.
+
+Batches take about as long as single entries. test/large_batches.stet reads `user:0` to `user:999999` either way in 0.04 s, or 0.16 s from tight bytes.
 
 ## Size and speed
 test/large_bags.stet measures these, and fails if a size changes. The times are from one core, and encoding includes the sort.
@@ -85,11 +105,12 @@ Tight packing finds two things from the items themselves, and still doesn't pay 
 A Reader of tight bytes holds their shape, as well as one item. The shape takes about 9 bytes for each byte of the longest item, and one for each value that it lists. It's refused as damaged if it's larger than the packed bytes and the count of items could account for, so a few bytes can't claim a large one.
 
 ## What's proved
-These hold for bags of any size, in any of the three forms, short of running out of memory. proved.stet states the laws that span several calls.
+These hold for bags of any size, in any of the three forms, short of running out of memory. What's said of a Reader holds whether it's read singly or in batches. proved.stet states the laws that span several calls.
 
 Of bytes that came from ordinary or tight packing:
 - Within the limits, `decode` returns exactly the items that were packed, in sorted order, each as many times as it was packed. A Reader returns each of them once, in sorted order, with its exact count.
 - They're never refused as `Damaged`. They're refused with `TooManyItems` just when there are more than `max_items` items. Otherwise `decode` fails with `TooManyBytes` just when the items' lengths add up to more than `max_bytes`, and a Reader just when the different items' lengths do. A Reader first returns every entry before the one that goes over.
+- A batch is the next entries that were packed, and is only short if they've run out or the next one goes over `max_bytes`.
 - With either packing, the same items give the same bytes as a list or with counts, in any order, and however their counts are divided among entries.
 - An ordinary encoding is the smaller of the plain form and the tree, and is the plain one if they tie. So it's never larger than a list that has a count, and then each item after its length.
 - A tight encoding is smaller than the ordinary one, or else is exactly the same bytes.
@@ -99,7 +120,8 @@ Of bytes that came from ordinary or tight packing:
 Of any bytes at all:
 - `decode` and `Reader.new` fail with `TooManyItems` exactly when the header, which is the count at the start of the bytes, claims more than `max_items`, and do so before any item is unpacked.
 - If `decode` succeeds, it returns just as many items as the header claims, in sorted order and within both limits.
-- Each of a Reader's items sorts after the one before. Its counts never add up to more than the header claims, and it only returns none once they've reached that.
+- A batch never has more entries than were asked for, and takes no more single reads than that. It's only short if nothing remains, or the next call will fail.
+- Each of a Reader's items sorts after the one before, however batches and single entries are mixed, so none comes twice. Its `remaining` falls by just the counts that it returns. Those never add up to more than the header claims, and it only returns none or an empty batch once they've reached that.
 - The items that a Reader returns, over all its calls, never add up to more than `max_bytes`. `TooManyBytes` names the limit that was given.
 - A call of a Reader that fails leaves `remaining` as it was, and every later call gives the same failure.
 - Neither `decode` nor a Reader can panic or loop forever. That doesn't say how long they take.
@@ -111,5 +133,6 @@ Of any bytes at all:
 - That tight bytes begin as a tree of no items would, which earlier versions refuse.
 - That bytes which are cut short or have more after them are refused, and that a Reader returns only true entries from bytes that were cut short.
 - That damaged bytes only give `TooManyBytes` if the items read from them exceed the limit, and that damage in an entry is reported even if the entry claims to be too long.
+- That from damaged bytes, batches give the same entries and the same failure as reading singly.
 - That a call without `max_bytes` doesn't compile.
 - That a tree which claims far more different items than its bytes could tell apart is refused at once, and that a shape which is too large for its bytes is refused. That these limits never refuse what was packed is proved.

@@ -237,7 +237,7 @@ fn push_copies(edit items: List<List<u8>>, take entry: OwnedEntry) {
   items.push(take entry.item)  // The last one needs no copy.
 }
 
-// Streams the items back in sorted order, singly or in batches, and holds only one at a time.
+// Streams the items back in sorted order, singly or in batches, and keeps only one between calls.
 //
 //     for entry in orderless.Reader.new(packed, max_items: 1_000_000, max_bytes: 16_000_000) { … }
 pub type Reader {

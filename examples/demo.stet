@@ -1,4 +1,5 @@
-// Packs random identifiers, URLs and a bag of words, reads each back, and shows both limits.
+// Packs random identifiers, URLs and a bag of words, reads each back, and shows batches and both
+// limits.
 
 import orderless
 
@@ -22,6 +23,14 @@ fn main() {
   packed_words = orderless.encode_counts(words)
   for entry in orderless.Reader.new(packed_words, max_items: 100, max_bytes: 1000) {
     Console.print("{entry.count} x {entry.item.utf8_lossy()}")
+  }
+
+  // Only an empty batch ends the loop, since a failure may follow a short one.
+  var id_reader = orderless.Reader.new(packed_ids, max_items: 10_000, max_bytes: 80_000)
+  loop {
+    batch = id_reader.next_batch(4096)
+    if batch.is_empty() { break }
+    Console.print("a batch of {batch.size} ids, with {id_reader.remaining} to come")
   }
 
   _ = orderless.decode(packed_ids, max_items: 100, max_bytes: 800) catch refusal {
