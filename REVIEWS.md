@@ -24,3 +24,22 @@ Changing any of the last three would change the packed bytes, which rule 9 in NO
 2. **Should there be a checksum?** I flipped a bit in each byte of 1,000 packed 8-byte ids in turn. 88% of those decoded with no failure, and the worst changed at least half of the ids. Four more bytes would catch nearly all of that.
 3. **Is "smaller than any list" meant to cover compressed lists?** `user:0` to `user:999999` pack to 756,775 bytes, and their sorted lines take 364,436 with xz. A shared prefix is only saved when more than 32 items share it: with 1 MB in common, 32 items take 32 MB, and 33 take 1 MB.
 4. **Does it matter that bags of mostly repeats save a little less than their order?** A million random 2-byte items take about 44,700 bytes, where their own size less their order's bits is 32,900. The difference is 0.6% of the input.
+
+## 2027-01-08: review after tight packing and batches
+I found no bug.
+
+### What I tried
+- README.md's two examples, from a program that adds the package. The compiler refuses a `for` or a `first()` that would silently advance a copy of a Reader.
+- 3,000 generated bags, with ties, prefixes, strays and counts up to the largest Int, against a new encoder of all three forms written from FORMAT.md. The bytes were the same. The version from before tight packing gave the same ordinary bytes, and refused all the tight forms.
+- 24,000 reads of those bags in random mixes of batches and single entries, with the limit on bytes met exactly, one short, random and absent.
+- 32,000 packings that were cut short, extended or changed. Batches gave the same entries, `remaining` and failure as reading singly. Those cut short or extended were all refused, and gave only true entries first.
+- 100,000 made-up trees and tight forms under small limits, which took under a second in all.
+- 25 large bags, packed both ways: ten million numbers, three million copies, 200 MB of hex, chains of prefixes, shared starts and endings of 1 MB, and a 20 MB item among a million small ones. All came back, and the slowest took 13 s to pack. Batches of 1, of 1,000 and of everything took about as long as single entries.
+
+### For the owner to decide
+These are gaps that the documents or the claims already allow.
+
+1. **Should README.md's batch loop be used on bytes that haven't been checked?** Having no checksum is settled, but that loop stores each batch before the end is reached. I flipped one random bit in 1,000 tightly packed UUIDs, 1,000 times. In 996 of those a batch held entries that were never packed, typically about 350 of them. A later call failed in 978, by when the rows would have been inserted, and in 18 nothing failed. A caller has to check the bytes first, or undo its inserts on a failure.
+2. **Should a batch that meets a failure come back short?** With a limit of 11 bytes, a batch of 5 from the ticket's basket is `fig`, `kiwi` and `lime`, and only the next call fails. A loop that takes a short batch for the last one loses 503 items with no warning. README.md warns of it, and failing at once would break rule 7 in NOTES.md.
+3. **Should `max_bytes` limit a shape too?** With a `max_items` of a million and a `max_bytes` of 0, `Reader.new` took 57 MB and 1 s on 220 kB of a made-up tight form. That's about 250 bytes of memory for each packed byte, and only `max_items` holds it down. With 100 items, the same shape was refused at once.
+4. **Does it matter that the plain form looks one item ahead?** It has to, to find an entry's count. So `04 01 61 05 62`, which is `a` and then an item that's cut short, fails as damaged on a batch of 1 without returning `a`, though "a full batch doesn't read past its last entry". `next` does the same.
