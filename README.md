@@ -105,13 +105,13 @@ Tight packing finds two things from the items themselves, and still doesn't pay 
 A Reader of tight bytes holds their shape, as well as one item. The shape takes about 9 bytes for each byte of the longest item, and one for each value that it lists. It's refused as damaged if it's larger than the packed bytes and the count of items could account for, so a few bytes can't claim a large one.
 
 ## What's proved
-These hold for bags of any size, in any of the three forms, short of running out of memory. What's said of a Reader holds whether it's read singly or in batches. proved.stet states the laws that span several calls.
+These hold for bags of any size, short of running out of memory. What's said of a Reader holds whether it's read singly or in batches. proved.stet states the laws that span several calls.
 
 Of bytes that came from ordinary or tight packing:
 - Within the limits, `decode` returns exactly the items that were packed, in sorted order, each as many times as it was packed. A Reader returns each of them once, in sorted order, with its exact count.
 - They're never refused as `Damaged`. They're refused with `TooManyItems` just when there are more than `max_items` items. Otherwise `decode` fails with `TooManyBytes` just when the items' lengths add up to more than `max_bytes`, and a Reader just when the different items' lengths do. A Reader first returns every entry before the one that goes over.
 - A batch is the next entries that were packed, and is only short if they've run out or the next one goes over `max_bytes`.
-- With either packing, the same items give the same bytes as a list or with counts, in any order, and however their counts are divided among entries.
+- Each way of packing gives the same bytes for the same items. It doesn't matter what order they're in, whether they're listed or counted, or how their counts are divided among entries.
 - An ordinary encoding is the smaller of the plain form and the tree, and is the plain one if they tie. So it's never larger than a list that has a count, and then each item after its length.
 - A tight encoding is smaller than the ordinary one, or else is exactly the same bytes.
 - Under any limits, reading the tight bytes gives just what reading the ordinary ones does. That covers `decode`'s items or failure, and each of a Reader's answers and its `remaining`.
@@ -120,11 +120,14 @@ Of bytes that came from ordinary or tight packing:
 Of any bytes at all:
 - `decode` and `Reader.new` fail with `TooManyItems` exactly when the header, which is the count at the start of the bytes, claims more than `max_items`, and do so before any item is unpacked.
 - If `decode` succeeds, it returns just as many items as the header claims, in sorted order and within both limits.
-- A batch never has more entries than were asked for, and takes no more single reads than that. It's only short if nothing remains, or the next call will fail.
-- Each of a Reader's items sorts after the one before, however batches and single entries are mixed, so none comes twice. Its `remaining` falls by just the counts that it returns. Those never add up to more than the header claims, and it only returns none or an empty batch once they've reached that.
+- A batch never has more entries than were asked for, and reads no further than that many calls of `next` would. It's only short if nothing remains, or the next call will fail.
+- Each of a Reader's items sorts after the one before, however batches and single entries are mixed, so none comes twice.
+- A Reader's `remaining` starts at the header's count, and falls by just the counts that it returns. It never goes below 0, and the Reader only returns none or an empty batch once it's 0.
 - The items that a Reader returns, over all its calls, never add up to more than `max_bytes`. `TooManyBytes` names the limit that was given.
 - A call of a Reader that fails leaves `remaining` as it was, and every later call gives the same failure.
-- Neither `decode` nor a Reader can panic or loop forever. That doesn't say how long they take.
+- No bytes can make `decode` or a Reader panic or loop forever. That doesn't say how much time or memory they take.
+
+None of those rules says that the items from changed bytes were ever packed. One flipped bit can give many wrong items, and a Reader may return them before it fails, or never fail.
 
 ## What's only tested
 - That the bytes follow FORMAT.md, and so that stored bytes go on opening. The proofs show that today's writer and reader agree, and would still pass if both changed together. The bytes are compared with a slow encoder that shares no code with the package, on generated bags, on counts of every width, and on single splits of up to 2^34 items, or 2^56 if they're lopsided. The sizes and hashes of twenty packings of large bags, including those above, are fixed in test/large_bags.stet.
