@@ -43,3 +43,26 @@ These are gaps that the documents or the claims already allow.
 2. **Should a batch that meets a failure come back short?** With a limit of 11 bytes, a batch of 5 from the ticket's basket is `fig`, `kiwi` and `lime`, and only the next call fails. A loop that takes a short batch for the last one loses 503 items with no warning. README.md warns of it, and failing at once would break rule 7 in NOTES.md.
 3. **Should `max_bytes` limit a shape too?** With a `max_items` of a million and a `max_bytes` of 0, `Reader.new` took 57 MB and 1 s on 220 kB of a made-up tight form. That's about 250 bytes of memory for each packed byte, and only `max_items` holds it down. With 100 items, the same shape was refused at once.
 4. **Does it matter that the plain form looks one item ahead?** It has to, to find an entry's count. So `04 01 61 05 62`, which is `a` and then an item that's cut short, fails as damaged on a batch of 1 without returning `a`, though "a full batch doesn't read past its last entry". `next` does the same.
+
+## 2027-01-08: review of sizes, other builds and callers
+I found no wrong item, lost item or panic. One answer goes against a line of NOTES.md.
+
+### Bug
+1. **Bytes from tight packing that were cut short aren't always refused by `Reader.new`.** This is minor, since the entries are true ones and the failure does come.
+   - **Input:** `encode_tight` of `c`, `a` and `bbbb`, less its last byte, which is `06 01 61 04 62 62 62 62 01`. Open it with limits of 3 items and 6 bytes.
+   - **Right answer:** `Reader.new` fails as damaged. NOTES.md says "Tight bytes that were cut short are refused by `Reader.new`, before any entry is returned", and in its rule 14, "tight bytes" are whatever tight packing returns. If the line only means FORMAT.md's tight form, then its wording is what's wrong, since a caller doesn't choose the form.
+   - **What it did:** `Reader.new` succeeded, a batch returned `a`, and the next failed as truncated. Packed tightly and cut the same way, the ticket's basket gave four of its five entries first, and 1,000 random 16-byte ids gave 999. A loader that relies on that line to insert nothing from a short file would insert those.
+
+### What I tried
+- 1,500 generated bags, 955 of them in the tight form, with counts around 2^31, 2^32, 2^53 and up to the largest Int. Each was read in batches: whole, under a random limit, with a bit flipped, cut short, and twice over. JavaScript and Wasm builds gave the same bytes, entries and failures as the native one. JavaScript is slow: a million text UUIDs took 30 s to pack tightly and 13 s to read, where Wasm took 2 s and 0.9 s.
+- The sizes of about 30 kinds of bag, including version 7 UUIDs, keys of two parts, IP and MAC addresses, base64, UTF-16, Chinese text, floats and little-endian counters. All came back. With 2 to 255 arbitrary values at each position, 100,000 items packed tightly to within 500 bytes of the ideal.
+- From a program that adds the package: a Reader kept in a record, one copied midway, four tasks reading the same bytes, two bags merged through their entries, and packings nested 200 deep. The package also works under that program's `stet run` and `stet test`.
+- Two million keys in five orders and as three tied values, which each took under 5 s to pack tightly, and a million bags of up to five items, which took 4 s in all.
+- Varints that are padded, too long or too large. Padded ones are read, and the others are refused as damaged.
+
+### For the owner to decide
+These are gaps that the documents already allow.
+
+1. **Should tight packing do better on keys with one of a few starts?** 100,000 keys of one UUID, a slash and 12 random digits take 308,844 bytes. With either of two UUIDs, they take 628,098, though the choice is only one bit a key. Packing the two groups apart takes 321,436, xz takes 399,100, and even a list of that bit and the number, order included, would take about 511,000. README.md says that it doesn't use how one position depends on another, but a user may not see these as "different kinds of identifier".
+2. **Do very long items that are nearly the same cost too much to pack?** For two of 200 MB that differ in their last byte, ordinary packing took 35 s and saved nothing. Tight packing halved them, but took 60 s and 4.5 GB. With 50 MB each, ordinary packing took 7 s, against 0.07 s for two that are unrelated. README.md warns of tight packing's time on long items, but not of its memory while packing, or of ordinary packing's time.
+3. **The last review's third question applies to trees too.** With a `max_items` of a million and a `max_bytes` of 0, a made-up tree of 125 kB that splits off one item at each bit took 25 MB before it was refused as damaged. That's about 200 bytes of memory for each packed byte.
