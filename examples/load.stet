@@ -8,6 +8,8 @@ pub port Rows {
 }
 
 pub fn load(packed: [u8], max_items: Count, max_bytes: Size, batch_size: BatchSize = 1000) {
+  claim if fails { Rows.insert never called }
+
   var reader = Reader.new(packed, max_items, max_bytes)
   loop {
     batch = reader.next_batch(batch_size)

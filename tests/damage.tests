@@ -3,31 +3,10 @@
 import leb128
 import orderless { BatchSize, OwnedEntry, ReadFailure, Reader }
 import ../codec/samples { Piece }
+import ./packings { each_sample, packed_each_way }
 
 const no_limit = Int.max_value()
 const any_size = Size.largest()
-
-// This is a tree with splits of every kind, repeats, prefixes and tails.
-fn sample() -> List<u8> {
-  keys = List.filled_by(60, i => concat(["k{i * i % 97}"]))
-  orderless.encode(samples.random_items(50, 3) + keys + [[]])
-}
-
-// This is a tight form with positions of every kind, repeats, mixed lengths and an ending.
-fn tight_sample() -> List<u8> {
-  keys = List.filled_by(60, i => concat(["key {i * i % 97}.txt"]))
-  long_keys = samples.random_items(3, 6).map(noise => concat(["key 12", noise, ".txt"]))
-  packed = orderless.encode_tight(keys + long_keys + [".txt"])
-  expect packed[0] == 1
-  packed
-}
-
-fn packed_each_way(words: [List<Piece>]) -> List<u8> {
-  each(
-    orderless.encode(words.map(word => samples.item(word))),
-    orderless.encode_tight(samples.file_names(words)),
-  )
-}
 
 // Returns the entries that were read, and whether the reader then failed.
 fn read_until_failure(packed: [u8]) -> (List<OwnedEntry>, Bool) {
@@ -51,7 +30,7 @@ fn expect_refusal_or_sorted_bag(packed: [u8]) {
 }
 
 test "bytes that are cut short give only true entries, and are then refused" {
-  packed = each(sample(), tight_sample(), orderless.encode(["a", "b", "b", "c"]))
+  packed = each_sample()
   whole = Reader.new(packed, no_limit, any_size).list()
   for size in 0..packed.size {
     (entries, _) = read_until_failure(packed[..size])
@@ -66,7 +45,7 @@ test "an extra byte is refused" (words: List<List<Piece>>, extra: u8) {
 }
 
 test "any flipped bit is refused, or gives a sorted bag" {
-  packed = each(sample(), tight_sample())
+  packed = each_sample()
   for bit in 0..8 * packed.size {
     var damaged = copy packed
     damaged[bit / 8] ^= u8(1) << (bit % 8)
@@ -75,7 +54,7 @@ test "any flipped bit is refused, or gives a sorted bag" {
 }
 
 test "from damaged bytes too, max_bytes only refuses items that exceed it" {
-  packed = each(sample(), tight_sample(), orderless.encode(["a", "bc", "bc", "def"]))
+  packed = each_sample()
   for bit in 0..8 * packed.size {
     var damaged = copy packed
     damaged[bit / 8] ^= u8(1) << (bit % 8)
@@ -141,7 +120,7 @@ test "max_bytes changes none of a reader's answers, even damage, until a whole e
 }
 
 test "a reader with no room left still reports damage in the next entry" {
-  packed = each(sample(), tight_sample(), orderless.encode(["a", "bc", "bc", "def"]))
+  packed = each_sample()
   for size in 0..packed.size {
     (entries, _) = read_until_failure(packed[..size])
     expect_same_until_over(packed[..size], entries.sum(entry => entry.item.size))
@@ -201,7 +180,7 @@ test "any mix of batches and single entries gives what reading singly does, even
 }
 
 test "batches lose no entry, wherever the bytes are cut or changed, or the limit falls" {
-  packed = each(sample(), tight_sample(), orderless.encode(["a", "bc", "bc", "def"]))
+  packed = each_sample()
   calls: List<Call> = [:batch(2), :single, :batch(1), :batch(7), :single, :batch(30)]
   for at in 0..packed.size {
     var damaged = copy packed

@@ -1,7 +1,12 @@
 // README.md's example of loading, which is examples/load.stet.
 
-import orderless { OwnedEntry, TooManyBytes }
+import orderless { BatchSize, OwnedEntry, Reader, TooManyBytes }
+import ../codec/samples { Piece }
 import ../examples/load { Rows, load }
+import ./packings { each_sample, form_of, packed_each_way }
+
+const no_limit = Int.max_value()
+const any_size = Size.largest()
 
 type FakeRows { kept: List<OwnedEntry> = [] }
 
@@ -40,4 +45,66 @@ test "nothing is kept if the last entry goes over the limit" {
 test "a change that reading can't notice is kept" {
   load(three_items[..9] + ['g'], max_items: 3, max_bytes: 6)
   expect Rows.kept == [once("a"), once("bbbb"), once("g")]
+}
+
+// Expects loading to keep all that a Reader returns, or if that fails, to fail and keep nothing.
+fn expect_all_or_nothing(packed: [u8], max_items: Int, max_bytes: Size, batch_size: BatchSize) {
+  var rows = FakeRows {}
+  entries: List<OwnedEntry>? = Reader.new(packed, max_items, max_bytes).list() catch _ { none }
+  with Rows = edit rows {
+    expect (load(packed, max_items, max_bytes, batch_size) succeeds) == (entries is not none)
+  }
+
+  expect rows.kept == (entries else [])
+}
+
+type Change = unchanged | cut(Size) | extended(u8) | flipped(Size)
+
+test "any bytes, under any limits, are kept whole or not at all" (
+  words: List<List<Piece>>,
+  change: Change,
+  max_items: u8?,
+  max_bytes: u8?,
+  batch_size: BatchSize,
+) {
+  var packed = packed_each_way(words)
+  match change {
+    :unchanged => {}
+    :cut(size) => packed.truncate(size % packed.size)
+    :extended(byte) => packed.push(byte)
+    :flipped(bit) => packed[bit / 8 % packed.size] ^= u8(1) << (bit % 8)
+  }
+
+  item_limit = if max_items is some(limit) { Int(limit) } else { no_limit }
+  byte_limit = if max_bytes is some(limit) { Int(limit) } else { any_size }
+  expect_all_or_nothing(packed, item_limit, byte_limit, batch_size)
+}
+
+test "each form is kept whole or not at all, wherever it's cut or changed, or the limit falls" {
+  packed = each_sample()
+  for at in 0..packed.size {
+    var changed = copy packed
+    changed[at] ^= 1
+    expect_all_or_nothing(changed, no_limit, any_size, batch_size: 2)
+    expect_all_or_nothing(packed[..at], no_limit, any_size, batch_size: 2)
+  }
+
+  expect_all_or_nothing(packed + [0], no_limit, any_size, batch_size: 2)
+
+  own_size = Reader.new(packed, no_limit, any_size).list().sum(entry => entry.item.size)
+  for max_bytes in 0..=own_size {
+    expect_all_or_nothing(packed, no_limit, max_bytes, batch_size: 2)
+  }
+}
+
+test "UUIDs that were never packed aren't kept, though a reader returns them before it fails" {
+  uuids = samples.text_uuids(1000)
+  var packed = orderless.encode_tight(uuids)
+  expect form_of(packed) == :tight
+  packed[packed.size / 2] ^= 1
+
+  var reader = Reader.new(packed, max_items: 1000, max_bytes: 36_000)
+  expect reader.next_batch(1000).any(entry => not uuids.has(entry.item))
+  expect load(packed, max_items: 1000, max_bytes: 36_000, batch_size: 100) fails :malformed
+  expect Rows.kept == []
 }
