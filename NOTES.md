@@ -22,6 +22,7 @@ None.
 16. A version from before tight packing never reads tight bytes as other items.
 17. A batch never has more entries than I asked for.
 18. No entry comes twice or out of order, however I mix batches and single entries.
+19. If I load bytes as README.md's example shows, and reading them fails, I've kept nothing from them.
 
 ## Other rules
 - If the plain form and the tree are the same size, the plain one is used.

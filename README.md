@@ -43,21 +43,12 @@ Both ways of reading open ordinary and tight bytes, without being told which. Re
 - A Reader returns each entry that fits. The call whose first entry would take it over `max_bytes` fails with `TooManyBytes`, and leaves `remaining` as it was. So does every call after that, even if a later item would fit. Damage that's found in reading an entry is `Damaged`, whatever length the entry claims.
 - For no limit, on bytes that you trust, pass `max_items: Int.max_value(), max_bytes: Size.largest()`.
 
-**Damage.** There's no checksum, and a changed byte often decodes as other items with no failure. Checking for that is the job of whatever stores or sends the bytes. A Reader may return some items before it finds damage, and only checks the end of the bytes when it's asked for an item after the last. So read until it returns none, as `for` does, or an empty batch.
+**Damage.** There's no checksum, and a changed byte often decodes as other items with no failure. Checking for that is the job of whatever stores or sends the bytes. A Reader may return items that you never packed before it finds damage (see [Loading](#loading)), and only checks the end of the bytes when it's asked for an item after the last. So read until it returns none, as `for` does, or an empty batch.
 
 examples/demo.stet is a program to start from. Build it with `stet build examples/demo.stet -o tmp/demo`.
 
 ## Batches
-To stream entries many at a time, ask for batches until one is empty.
-
-```stet
-var reader = orderless.Reader.new(packed, max_items: 1_000_000, max_bytes: 16_000_000)
-loop {
-  batch = reader.next_batch(1000)
-  if batch.is_empty() { break }
-  insert_rows(batch)  // Each entry has an `item` and its `count`.
-}
-```
+To stream entries many at a time, ask for batches until one is empty. To store them, follow [Loading](#loading).
 
 - The size is at least 1, has no upper limit, and may differ from call to call. A smaller one is a bug in the caller, and panics. An entry takes one place, whatever its count.
 - Each batch is full, except that the last may be short. A full one doesn't read past its last entry. Once the entries have run out, every batch is empty.
@@ -65,6 +56,36 @@ loop {
 - **Stop at an empty batch, and not at a short one.** If a batch meets `max_bytes` or damage after its first entry, it returns the entries before that, and the next call fails. So no entry is lost, but only an empty batch says that all is well.
 
 Batches take about as long as single entries. test/large_batches.stet reads `user:0` to `user:999999` either way in 0.04 s, or 0.16 s from tight bytes.
+
+## Loading
+**Don't keep any entry until reading has reached its end with no failure.** One changed bit can give hundreds of entries that you never packed, before any call fails. So this example reads the bytes twice, and holds only one batch at a time.
+
+```stet
+import local/orderless { BatchSize, Count, OwnedEntry, Reader }
+
+// Stands for your database. Each entry has an `item` and its `count`.
+pub port Rows {
+  insert(batch: [OwnedEntry])
+}
+
+// Verify your own checksum of `packed` first, since changed bytes may read without a failure.
+pub fn load(packed: [u8], max_items: Count, max_bytes: Size, batch_size: BatchSize = 1000) {
+  // Wrong entries may come before a failure, so read to the end once before keeping any.
+  var trial = Reader.new(packed, max_items, max_bytes)
+  while not trial.next_batch(batch_size).is_empty() {}
+
+  var reader = Reader.new(packed, max_items, max_bytes)
+  loop {
+    batch = reader.next_batch(batch_size)
+    if batch.is_empty() { break }
+    Rows.insert(batch)
+  }
+}
+```
+
+**This doesn't catch every change, so you need a checksum of your own.** Store one with the packed bytes, and verify it before you load them. `c`, `a` and `bbbb` pack to `06 01 61 04 62 62 62 62 01 63`, in hex. If the last byte becomes `67`, nothing fails, and `g` is kept in place of `c`.
+
+If your inserts can fail too, make them in one transaction.
 
 ## Size and speed
 test/large_bags.stet measures these, and fails if a size changes. The times are from one core, and encoding includes the sort.
@@ -126,6 +147,7 @@ Of any bytes at all:
 - The items that a Reader returns, over all its calls, never add up to more than `max_bytes`. `TooManyBytes` names the limit that was given.
 - A call of a Reader that fails leaves `remaining` as it was, and every later call gives the same failure.
 - No bytes can make `decode` or a Reader panic or loop forever. That doesn't say how much time or memory they take.
+- If the example of loading fails, it has inserted nothing. That's proved in examples/load.stet, and a test checks that this page shows the same code.
 
 None of those rules says that the items from changed bytes were ever packed. One flipped bit can give many wrong items, and a Reader may return them before it fails, or never fail.
 
@@ -137,5 +159,6 @@ None of those rules says that the items from changed bytes were ever packed. One
 - That bytes which are cut short or have more after them are refused, and that a Reader returns only true entries from bytes that were cut short.
 - That damaged bytes only give `TooManyBytes` if the items read from them exceed the limit, and that damage in an entry is reported even if the entry claims to be too long.
 - That from damaged bytes, batches give the same entries and the same failure as reading singly.
+- That the example of loading fails only if a Reader does, and otherwise inserts every entry.
 - That a call without `max_bytes` doesn't compile.
 - That a tree which claims far more different items than its bytes could tell apart is refused at once, and that a shape which is too large for its bytes is refused. That these limits never refuse what was packed is proved.

@@ -240,6 +240,9 @@ fn push_copies(edit items: List<List<u8>>, take entry: OwnedEntry) {
 // Streams the items back in sorted order, singly or in batches, and keeps only one between calls.
 //
 //     for entry in orderless.Reader.new(packed, max_items: 1_000_000, max_bytes: 16_000_000) { … }
+//
+// From changed bytes it may return items that were never packed, and fail later or not at all. So
+// verify a checksum of your own, and keep nothing until reading has ended with no failure.
 pub type Reader {
   body: Body,
   max_bytes: Size,
@@ -415,11 +418,7 @@ pub Reader is Iterator {
 // batch means that all were read, since a batch that meets a failure after its first entry returns
 // the entries before it, and leaves the failure for the next call.
 //
-//     loop {
-//       batch = reader.next_batch(1000)
-//       if batch.is_empty() { break }
-//       …
-//     }
+// To store the batches, follow examples/load.stet, which keeps nothing if reading fails.
 pub fn Reader.next_batch(edit self, size: BatchSize) -> List<OwnedEntry>
     fails TooManyBytes | Damaged {
   claim never panics

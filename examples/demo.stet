@@ -25,7 +25,8 @@ fn main() {
     Console.print("{entry.count} x {entry.item.utf8_lossy()}")
   }
 
-  // Only an empty batch ends the loop, since a failure may follow a short one.
+  // Only an empty batch ends the loop, since a failure may follow a short one. To store the
+  // batches, follow load.stet instead, which keeps nothing if reading fails.
   var id_reader = orderless.Reader.new(packed_ids, max_items: 10_000, max_bytes: 80_000)
   loop {
     batch = id_reader.next_batch(4096)

@@ -108,3 +108,18 @@ test "UUIDs that were never packed aren't kept, though a reader returns them bef
   expect load(packed, max_items: 1000, max_bytes: 36_000, batch_size: 100) fails :malformed
   expect Rows.kept == []
 }
+
+const readme: [u8] = embed "../README.md"
+const example: [u8] = embed "../examples/load.stet"
+
+// The function `load`, without its proof or any spacing.
+fn code_of_load(file: [u8]) -> Text {
+  from_name = file.utf8_lossy().cut_text("pub fn load").1 else panic("there's no `load`")
+  lines = from_name.cut_text("\n}").0.lines()
+  code = lines.filter(line => line.words().first() is not some("claim" | "spec" | "invariant"))
+  code.join("").replace(" ", "")
+}
+
+test "README.md shows the code that's proved and tested" {
+  expect code_of_load(readme) == code_of_load(example)
+}
