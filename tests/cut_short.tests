@@ -1,0 +1,37 @@
+// Packed bytes that have lost their end.
+
+import orderless { OwnedEntry, Reader }
+import ../codec/samples
+import ./packings { form_of }
+
+test "tightly packed bytes in the plain form open, and fail after their true entries" {
+  cut: List<u8> = [6, 1, 'a', 4, 'b', 'b', 'b', 'b', 1]
+  expect orderless.encode_tight(["c", "a", "bbbb"]) == cut + ['c']
+
+  var reader = Reader.new(cut, max_items: 3, max_bytes: 6)
+  expect reader.next_batch(5) == [OwnedEntry { item: "a", count: 1 }]
+  for _ in 0..3 {
+    expect reader.remaining == 2
+    expect reader.next_batch(5) fails :truncated
+    expect reader.next() fails :truncated
+  }
+}
+
+test "tightly packed bytes in the tree form open, and fail after their true entries" {
+  ids = samples.random_items(1000, 16)
+  packed = orderless.encode_tight(ids)
+  expect packed == orderless.encode(ids) and form_of(packed) == :tree
+
+  var reader = Reader.new(packed[..packed.size - 1], max_items: 1000, max_bytes: 16_000)
+  expect reader.next_batch(5000) == ids.sorted()[..999].map(item => OwnedEntry { item, count: 1 })
+  expect reader.next_batch(5000) fails :truncated
+}
+
+test "the tight form is refused on opening, wherever it's cut" {
+  keys = List.filled_by(1000, i => concat(["user:{i}"]))
+  packed = orderless.encode_tight(keys)
+  expect packed.size == 148 and orderless.encode(keys).size == 780
+  for size in 0..148 {
+    expect Reader.new(packed[..size], max_items: 1000, max_bytes: 7890) fails :truncated
+  }
+}
