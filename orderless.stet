@@ -10,7 +10,7 @@ import ./codec/bag { after_first, bytes_in, is_ascending, is_first, is_start_of,
 import ./codec/plain
 import ./codec/tight
 import ./codec/tree
-import ./codec/wire { Input }
+import ./codec/wire { Input, is_cut_from }
 
 pub type Bag = bag.Bag
 
@@ -191,6 +191,17 @@ pub fn decode(packed: [u8], max_items: Count, max_bytes: Size) -> List<List<u8>>
     }
   }
 
+  // If it was cut short, it's refused as that, or else for a limit that it's really beyond.
+  claim every packed_bag: Bag {
+    every whole: [u8] {
+      if is_packing_of(whole, packed_bag) and is_cut_from(packed, whole) {
+        fails :truncated
+          or (fails TooManyItems and packed_bag.total > max_items)
+          or (fails TooManyBytes and bytes_in(packed_bag.entries) > max_bytes)
+      }
+    }
+  }
+
   spec var entries_read = 0
   var items = List<List<u8>>(), room = max_bytes
   var reader = Reader.new(packed, max_items, max_bytes)
@@ -206,6 +217,17 @@ pub fn decode(packed: [u8], max_items: Count, max_bytes: Size) -> List<List<u8>>
           and reader.holds(entries[entries_read..])
           and items == listed(entries[..entries_read])
           and bytes_in(entries[..entries_read]) + room == max_bytes
+      }
+    }
+
+    invariant every packed_bag: Bag {
+      every whole: [u8] {
+        if is_packing_of(whole, packed_bag) and is_cut_from(packed, whole) {
+          entries = packed_bag.entries
+          0 <= entries_read <= entries.size
+            and reader.holds_cut(entries[entries_read..])
+            and bytes_in(entries[..entries_read]) + room == max_bytes
+        }
       }
     }
 
@@ -273,6 +295,15 @@ pub spec fn Reader.holds(self, entries: [Entry]) -> Bool {
   }
 }
 
+// The same, for bytes that were cut short. A tight form that was cut short never opens.
+pub spec fn Reader.holds_cut(self, entries: [Entry]) -> Bool {
+  match @body {
+    :plain(reader) => reader.holds_cut(entries)
+    :tree(reader) => reader.holds_cut(entries)
+    :tight(_) | :failed(_) => false
+  }
+}
+
 // Whether the next item has to sort after this one.
 pub spec fn Reader.is_past(self, item: [u8]) -> Bool {
   match @body {
@@ -292,6 +323,14 @@ pub spec fn Reader.bytes_allowed(self) -> Int { @room }
 // What an earlier call failed with, if one did.
 pub spec fn Reader.failure(self) -> ReadFailure? {
   if @body is :failed(failure) { failure } else { none }
+}
+
+// Whether it has failed because the bytes ended, or else the first of these entries didn't fit.
+pub spec fn Reader.has_stopped_before(self, entries: [Entry]) -> Bool {
+  @failure() is some(:damaged(:truncated))
+    or (@failure() is some(:too_many_bytes(_))
+      and entries.size > 0
+      and entries[0].item.size > @room)
 }
 
 spec fn claimed_count(packed: [u8]) -> Int? {
@@ -321,6 +360,19 @@ pub fn Reader.new(packed: [u8], max_items: Count, max_bytes: Size) -> Reader
   claim every packed_bag: Bag {
     if is_packing_of(packed, packed_bag) and packed_bag.total <= max_items {
       succeeds and result.holds(packed_bag.entries)
+    }
+  }
+
+  // Packed bytes that were cut short may open, unless they're in the tight form.
+  claim every packed_bag: Bag {
+    every whole: [u8] {
+      if is_packing_of(whole, packed_bag) and is_cut_from(packed, whole) {
+        if succeeds {
+          is_ordinary(whole) and result.holds_cut(packed_bag.entries)
+        } else {
+          fails :truncated or (fails TooManyItems and packed_bag.total > max_items)
+        }
+      }
     }
   }
 
@@ -378,6 +430,18 @@ pub Reader is Iterator {
           fails TooManyBytes
         } else {
           succeeds and is_first(result, entries) and @holds(after_first(entries))
+        }
+      }
+    }
+
+    // Bytes that were cut short give the next true entry or fail, and never seem to end well.
+    claim every entries: [Entry] {
+      if (old self).holds_cut(entries) {
+        if succeeds {
+          entries.size > 0 and is_first(result, entries) and @holds_cut(entries[1..])
+        } else {
+          fails :truncated
+            or (fails TooManyBytes and entries.size > 0 and entries[0].item.size > old @room)
         }
       }
     }
@@ -457,6 +521,19 @@ pub fn Reader.next_batch(edit self, size: BatchSize) -> List<OwnedEntry>
           } else {
             entries[result.size].item.size > @room and @failure() is some(:too_many_bytes(_))
           }
+      }
+    }
+  }
+
+  // Bytes that were cut short give the next true entries or fail, and never an empty batch.
+  claim every entries: [Entry] {
+    if (old self).holds_cut(entries) {
+      if succeeds {
+        result.size > 0
+          and is_start_of(result, entries)
+          and (@holds_cut(entries[result.size..]) or @has_stopped_before(entries[result.size..]))
+      } else {
+        @has_stopped_before(entries)
       }
     }
   }

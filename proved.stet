@@ -195,6 +195,68 @@ pub fn never_twice_or_out_of_order(
   found
 }
 
+pub type Packing = ordinary | tight
+
+// Wherever packed bytes are cut, and however the calls are mixed, a Reader returns only the first
+// entries that were packed. It then fails as damaged, unless a limit has stopped it.
+pub fn cut_bytes_give_true_entries(
+  entries: List<Entry>,
+  packing: Packing,
+  kept: Size,
+  max_items: Count,
+  max_bytes: Size,
+  calls: [Call],
+  edit found: List<OwnedEntry>,
+) {
+  require found.is_empty()
+
+  spec expected = Bag.of(entries).entries catch _ { [] }
+
+  claim never panics
+  claim is_start_of(found, expected)
+  claim if calls.size > expected.size { fails }
+  claim if fails Damaged(damage) { damage == :truncated }
+  claim if fails TooManyItems(_) { entries.sum(entry => entry.count) > max_items }
+  claim if fails TooManyBytes(_) {
+    found.size < expected.size
+      and found.sum(entry => entry.item.size) + expected[found.size].item.size > max_bytes
+  }
+
+  packed = match packing {
+    :ordinary => orderless.encode_counts(entries)
+    :tight => orderless.encode_counts_tight(entries)
+  }
+
+  cut = packed[..min(kept, packed.size - 1)]
+  var reader = orderless.Reader.new(cut, max_items, max_bytes)
+  for done, call in calls {
+    invariant is_start_of(found, expected) and found.size >= done
+    invariant reader.holds_cut(expected[found.size..])
+      or reader.has_stopped_before(expected[found.size..])
+    invariant found.sum(each => each.item.size) + reader.bytes_allowed() == max_bytes
+
+    batch = read_entries(edit reader, call)
+    if batch.is_empty() { return }
+    found.append(batch)
+  }
+}
+
+// Tight packing gives the tight form just when it gives fewer bytes than ordinary packing.
+pub proof fn a_cut_tight_form_never_opens(
+  entries: List<Entry>,
+  kept: Size,
+  max_items: Count,
+  max_bytes: Size,
+) {
+  claim if orderless.encode_counts(entries) returns ordinary {
+    if orderless.encode_counts_tight(entries) returns tight {
+      if kept < tight.size < ordinary.size {
+        orderless.Reader.new(tight[..kept], max_items, max_bytes) fails
+      }
+    }
+  }
+}
+
 pub proof fn only_counts_matter(a: List<Entry>, b: List<Entry>) {
   require every item: [u8] { count_of(a, item) == count_of(b, item) }
 

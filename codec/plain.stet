@@ -4,7 +4,7 @@ import leb128
 import ./bag {
   Bag, Count, Entry, OwnedEntry, after_first, is_canonical, is_first, listed_size, prefixed_size,
 }
-import ./wire { Damaged, Input }
+import ./wire { Damaged, Input, is_cut_from }
 
 pub spec fn form_of(entries: [Entry]) -> List<u8> {
   first = entries.first() else return []
@@ -58,6 +58,14 @@ pub spec fn Reader.holds(self, entries: [Entry]) -> Bool {
     and @input.rest == form_of(entries)
 }
 
+// The same, for bytes that were cut short.
+pub spec fn Reader.holds_cut(self, entries: [Entry]) -> Bool {
+  opaque
+  is_canonical(entries)
+    and @remaining == entries.sum(entry => entry.count)
+    and is_cut_from(@input.rest, form_of(entries))
+}
+
 // Whether the next item has to sort after this one.
 pub spec fn Reader.is_past(self, item: [u8]) -> Bool {
   @remaining == 0 or item < @input.next_item()
@@ -82,6 +90,16 @@ pub fn Reader.next(edit self) -> OwnedEntry? fails Damaged {
     }
   }
 
+  claim every entries: [Entry] {
+    if (old self).holds_cut(entries) {
+      if succeeds {
+        entries.size > 0 and is_first(result, entries) and @holds_cut(entries[1..])
+      } else {
+        fails :truncated
+      }
+    }
+  }
+
   if @remaining == 0 {
     @input.expect_end()
     return none
@@ -98,6 +116,18 @@ pub fn Reader.next(edit self) -> OwnedEntry? fails Damaged {
           and item == entries[0].item
           and count <= entries[0].count
           and @input.rest == copies(item, entries[0].count - count) + form_of(entries[1..])
+      }
+    }
+
+    invariant every entries: [Entry] {
+      if (old self).holds_cut(entries) {
+        entries.size > 0
+          and item == entries[0].item
+          and count <= entries[0].count
+          and is_cut_from(
+            @input.rest,
+            copies(item, entries[0].count - count) + form_of(entries[1..]),
+          )
       }
     }
 

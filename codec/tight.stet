@@ -12,7 +12,7 @@ import ./bag { Bag, Count, Entry, OwnedEntry, after_first, is_canonical, is_firs
 import ./range_coder { Decoder, Encoder, Interval }
 import ./shape { Shape }
 import ./stems { Stems, max_head_bits, may_follow }
-import ./wire { Damaged, Input }
+import ./wire { Damaged, Input, is_cut_from }
 
 // `repeats` counts each item's copies after its first. The lengths are those of the stems.
 type Summary { distinct: Size, repeats: Count, shortest: Size, longest: Size }
@@ -32,6 +32,13 @@ fn Summary.read(edit input: Input, total: Count) -> Summary fails Damaged {
     if written.distinct + written.repeats == total
         and (old input.rest).starts_with(written.bytes()) {
       succeeds and result == written and old input.rest == written.bytes() + input.rest
+    }
+  }
+
+  claim every written: Summary {
+    if written.distinct + written.repeats == total
+        and is_cut_from(old input.rest, written.bytes()) {
+      fails :truncated
     }
   }
 
@@ -238,9 +245,16 @@ pub fn Reader.new(take input: Input, total: Count) -> Reader fails Damaged {
     }
   }
 
+  claim every bag: Bag {
+    every whole: [u8] {
+      if bag.total == total and is_form_of(whole, bag) and is_cut_from(old input.rest, whole) {
+        fails :truncated
+      }
+    }
+  }
+
   summary = Summary.read(edit input, total)
-  ending = input.length_prefixed()
-  coded = input.length_prefixed()
+  (ending, coded) = read_fields(edit input)
 
   // Without this, a few bytes could claim a shape, or an item, that takes gigabytes. A position
   // that lists values takes a coded byte in the shape, and an open one takes one in the longest
@@ -254,6 +268,25 @@ pub fn Reader.new(take input: Input, total: Count) -> Reader fails Damaged {
   var decoder = Decoder.new(coded)
   shape = Shape.read(edit decoder, summary.longest, max_values)
   Reader { walk: Walk.new(summary, shape), decoder, ending, latest: none, after: input }
+}
+
+// Returns the ending and the coded bytes.
+inline fn read_fields(edit input: Input) -> ([u8], [u8]) fails Damaged {
+  claim every ending: [u8] {
+    every coded: [u8] {
+      if old input.rest == fields(ending, coded) {
+        succeeds and result.0 == ending and result.1 == coded and input.rest.is_empty()
+      }
+    }
+  }
+
+  claim every ending: [u8] {
+    every coded: [u8] {
+      if is_cut_from(old input.rest, fields(ending, coded)) { fails :truncated }
+    }
+  }
+
+  (input.length_prefixed(), input.length_prefixed())
 }
 
 pub fn Reader.next(edit self) -> OwnedEntry? fails Damaged {

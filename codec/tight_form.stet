@@ -148,11 +148,13 @@ spec fn Layout.gives(self, bytes: [u8], bag: Bag) -> Bool {
   coded_size = @interval(bag).size + 1
   if bytes.size < coded_size { return false }
   coded = bytes[bytes.size - coded_size..]
-  bytes
-      == @summary.bytes()
-        + (leb128.encoding(@ending.size) + @ending)
-        + (leb128.encoding(coded_size) + coded)
-    and @interval(bag).holds(coded)
+  bytes == @summary.bytes() + fields(@ending, coded) and @interval(bag).holds(coded)
+}
+
+spec fn fields(ending: [u8], coded: [u8]) -> List<u8> {
+  opaque
+
+  (leb128.encoding(ending.size) + ending) + (leb128.encoding(coded.size) + coded)
 }
 
 pub spec fn is_form_of(bytes: [u8], bag: Bag) -> Bool {

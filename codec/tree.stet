@@ -17,7 +17,7 @@ import ./bag { Bag, Count, Entry, OwnedEntry, after_first, is_first }
 import ./bits { agree, bit, bit_at, is_path_to }
 import ./range_coder { BitCount, Decoder, Encoder, Interval }
 import ./splits { Splits }
-import ./wire { Damaged, Input }
+import ./wire { Damaged, Input, is_cut_from }
 
 // The items that share their first `depth` bits. None of them is shorter than `min_length` bytes.
 type Branch { size: Size, depth: Count, last_bit: Bool, min_length: Count }
@@ -267,19 +267,35 @@ spec fn Reader.progress(self) -> Progress { @walk.progress(@decoder.interval()) 
 // Whether the bytes that are left are what the Writer wrote for these entries.
 pub spec fn Reader.holds(self, entries: [Entry]) -> Bool {
   opaque
-  if not @progress().is_before(entries) { return false }
+  @missing_tail_bytes(entries) == 0
+}
+
+// The same, for bytes that were cut short. Only the tails can be, once a Reader has opened.
+pub spec fn Reader.holds_cut(self, entries: [Entry]) -> Bool {
+  opaque
+  @missing_tail_bytes(entries) is some(missing) and missing > 0
+}
+
+// How many bytes have been cut from the tails, or none unless what's left is otherwise just what
+// the Writer wrote for these entries.
+spec fn Reader.missing_tail_bytes(self, entries: [Entry]) -> Int? {
+  if not @progress().is_before(entries) { return none }
   ending = @progress().ending(entries)
-  leads_to(@item, @walk.pending, entries)
+  is_written = leads_to(@item, @walk.pending, entries)
     and ending.interval.ends_as(@decoder.bytes)
-    and @tails.rest == ending.tails
+    and ending.tails.starts_with(@tails.rest)
+  if is_written { ending.tails.size - @tails.rest.size } else { none }
 }
 
-// Whether the bytes that are left begin with what the Writer wrote in `step`.
+// Whether the bytes that are left begin with what the Writer wrote in `step`, or end inside it.
 spec fn Reader.is_before(self, step: Step) -> Bool {
-  step.progress.interval.holds(@decoder.bytes) and @tails.rest.starts_with(step.tail)
+  step.progress.interval.holds(@decoder.bytes)
+    and (@tails.rest.starts_with(step.tail) or @ends_inside(step))
 }
 
-// Whether the bytes that are left begin with the first of these entries' items.
+spec fn Reader.ends_inside(self, step: Step) -> Bool { is_cut_from(@tails.rest, step.tail) }
+
+// The same, for the first of these entries' items.
 spec fn Reader.is_before_item(self, entries: [Entry]) -> Bool {
   entries.size > 0
     and is_ready(@walk.pending, entries, @walk.longest)
@@ -309,11 +325,18 @@ pub fn Reader.new(take input: Input, total: Count) -> Reader fails Damaged {
     }
   }
 
+  claim every bag: Bag {
+    every whole: [u8] {
+      if bag.total == total and is_form_of(whole, bag) and is_cut_from(old input.rest, whole) {
+        if succeeds { result.holds_cut(bag.entries) } else { fails :truncated }
+      }
+    }
+  }
+
   prove every bag: Bag {
-    if is_form_of(input.rest, bag) {
-      bag.total > 0
-        and bag.entries.size
-          <= max_items_per_coded_byte * (start_of(bag).ending(bag.entries).interval.size + 1)
+    if bag.total > 0 {
+      bag.entries.size
+        <= max_items_per_coded_byte * (start_of(bag).ending(bag.entries).interval.size + 1)
     }
   } by {
     true_bags_are_within_the_limit(bag)
@@ -347,6 +370,16 @@ pub fn Reader.next(edit self) -> OwnedEntry? fails Damaged {
     }
   }
 
+  claim every entries: [Entry] {
+    if (old self).holds_cut(entries) {
+      if succeeds {
+        entries.size > 0 and is_first(result, entries) and @holds_cut(entries[1..])
+      } else {
+        fails :truncated
+      }
+    }
+  }
+
   claim if succeeds and (old self).is_consistent() and result is some(entry) {
     @is_past(entry.item) and every previous: [u8] {
       if (old self).is_past(previous) { previous < entry.item }
@@ -359,6 +392,10 @@ pub fn Reader.next(edit self) -> OwnedEntry? fails Damaged {
     return none
   }
 
+  prove every entries: [Entry] {
+    if @missing_tail_bytes(entries) is not none { @is_before_item(entries) }
+  }
+
   @read_item()
   prove every previous: [u8] {
     if (old self).is_consistent() and (old self).is_past(previous) { previous < @item }
@@ -368,6 +405,19 @@ pub fn Reader.next(edit self) -> OwnedEntry? fails Damaged {
 
   repeats = @walk.repeats.read(edit @decoder, @walk.min_repeats(), @walk.repeats_left)
   @walk.repeats_left -= repeats
+  prove every entries: [Entry] {
+    if (old self).missing_tail_bytes(entries) is not none {
+      repeats + 1 == entries[0].count
+        and @has_taken(old self, (old self).progress().entry_step(entries), entries[0].item)
+    }
+  }
+
+  prove every entries: [Entry] {
+    if (old self).missing_tail_bytes(entries) is some(missing) {
+      @missing_tail_bytes(entries[1..]) == missing
+    }
+  }
+
   OwnedEntry { item: @item, count: repeats + 1 }
 }
 
@@ -381,7 +431,12 @@ fn Reader.read_item(edit self) fails Damaged {
   claim @decoder.bytes == old @decoder.bytes
   claim every entries: [Entry] {
     if (old self).is_before_item(entries) {
-      succeeds and @has_taken(old self, (old self).progress().item_step(entries), entries[0].item)
+      step = (old self).progress().item_step(entries)
+      if succeeds {
+        @has_taken(old self, step, entries[0].item)
+      } else {
+        fails :truncated and (old self).ends_inside(step)
+      }
     }
   }
 
@@ -427,12 +482,16 @@ inline fn Reader.read_branch(edit self) -> Bool fails Damaged {
 
   claim every entries: [Entry] {
     if (old self).is_before_item(entries) {
-      succeeds
-        and if result {
-          @has_taken(old self, (old self).progress().item_step(entries), entries[0].item)
+      step = (old self).progress().item_step(entries)
+      if succeeds {
+        if result {
+          @has_taken(old self, step, entries[0].item)
         } else {
           @is_nearer(old self, entries)
         }
+      } else {
+        fails :truncated and (old self).ends_inside(step)
+      }
     }
   }
 
@@ -521,7 +580,13 @@ fn Reader.read_lone_item(edit self, branch: Branch) fails Damaged {
     if branch.min_length <= item.size <= old @walk.longest
         and is_path_to(old @item, item, branch.depth) {
       step = (old self).progress().lone_item_step(branch, item)
-      if (old self).is_before(step) { succeeds and @has_taken(old self, step, item) }
+      if (old self).is_before(step) {
+        if succeeds {
+          @has_taken(old self, step, item)
+        } else {
+          fails :truncated and (old self).ends_inside(step)
+        }
+      }
     }
   }
 

@@ -27,6 +27,11 @@ pub fn put_length_prefixed(edit out: List<u8>, bytes: [u8]) {
   out.extend(bytes)
 }
 
+// Whether `bytes` are `whole` without one or more of its last bytes.
+pub spec fn is_cut_from(bytes: [u8], whole: [u8]) -> Bool {
+  bytes.size < whole.size and whole.starts_with(bytes)
+}
+
 // The bytes that haven't been read yet.
 pub data Input { rest: [u8] }
 
@@ -41,6 +46,10 @@ pub fn Input.varint(edit self) -> u64 fails Damaged {
     if (old @rest).starts_with(written) {
       succeeds and result == number and old @rest == written + @rest
     }
+  }
+
+  claim every number: u64 {
+    if is_cut_from(old @rest, leb128.encoding(Int(number))) { fails :truncated }
   }
 
   var end = 0
@@ -59,6 +68,10 @@ pub fn Input.varint_up_to(edit self, most: Int) -> Int fails Damaged {
     if 0 <= number <= most and (old @rest).starts_with(leb128.encoding(number)) {
       succeeds and result == number and old @rest == leb128.encoding(number) + @rest
     }
+  }
+
+  claim every number: Int {
+    if 0 <= number <= most and is_cut_from(old @rest, leb128.encoding(number)) { fails :truncated }
   }
 
   number = @varint()
@@ -86,6 +99,10 @@ pub fn Input.length_prefixed(edit self) -> [u8] fails Damaged {
     if (old @rest).starts_with(written) {
       succeeds and result == bytes and old @rest == written + @rest
     }
+  }
+
+  claim every bytes: [u8] {
+    if is_cut_from(old @rest, leb128.encoding(bytes.size) + bytes) { fails :truncated }
   }
 
   @bytes(@varint())

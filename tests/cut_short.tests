@@ -1,6 +1,6 @@
 // Packed bytes that have lost their end.
 
-import orderless { OwnedEntry, Reader }
+import orderless { Entry, OwnedEntry, Reader }
 import ../codec/samples
 import ./packings { form_of }
 
@@ -34,4 +34,15 @@ test "the tight form is refused on opening, wherever it's cut" {
   for size in 0..148 {
     expect Reader.new(packed[..size], max_items: 1000, max_bytes: 7890) fails :truncated
   }
+}
+
+fn all_entries(packed: [u8]) -> List<OwnedEntry> {
+  Reader.new(packed, Int.max_value(), Size.largest()).list()
+}
+
+test "a cut inside the widest count or a long length is reported as a cut" {
+  long = samples.random_items(2, 200)
+  entries = long.map(item => Entry { item, count: each(1, Int.max_value() / 2) })
+  packed = each(orderless.encode_counts(entries), orderless.encode_counts_tight(entries))
+  for size in 0..packed.size { expect all_entries(packed[..size]) fails :truncated }
 }
