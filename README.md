@@ -35,7 +35,9 @@ fn main() {
 | `Reader.new(packed, max_items, max_bytes)` | Streams each different item once, with its count, in sorted order. Its `remaining` is how many are still to come, counting repeats. |
 | `reader.next_batch(size)` | Returns a Reader's next `size` entries as a list. See [Batches](#batches). |
 
-Both ways of reading open ordinary and tight bytes, without being told which. Reading fails with `TooManyItems`, `TooManyBytes` or `Damaged`.
+**Forms.** Ordinary packing gives the *plain form* or a *tree*, whichever is smaller. *Tightly packed bytes* are whatever tight packing returns. That's the *tight form* where it takes fewer bytes than ordinary packing would, and otherwise it's just the ordinary bytes.
+
+Both ways of reading open all three forms, without being told which. Reading fails with `TooManyItems`, `TooManyBytes` or `Damaged`.
 
 **Limits.** A megabyte can stand for hundreds of gigabytes of items, so both ways of reading require both limits. Reaching a limit exactly is allowed.
 - `max_items` counts repeats, and is checked first. Empty items cost no bytes but do take memory, and only `max_items` limits those.
@@ -44,6 +46,8 @@ Both ways of reading open ordinary and tight bytes, without being told which. Re
 - For no limit, on bytes that you trust, pass `max_items: Int.max_value(), max_bytes: Size.largest()`.
 
 **Damage.** There's no checksum, and a changed byte often decodes as other items with no failure. Checking for that is the job of whatever stores or sends the bytes. A Reader may return items that you never packed before it finds damage (see [Loading](#loading)), and only checks the end of the bytes when it's asked for an item after the last. So read until it returns none, as `for` does, or an empty batch.
+
+**Bytes that were cut short** give only true entries, and then fail as `Damaged`, unless a limit stops them first. Only the tight form is sure to be refused on opening, and packing tightly doesn't always give that. 1,000 random 16-byte ids pack tightly to their ordinary tree, which without its last byte gives 999 entries before it fails.
 
 examples/demo.stet is a program to start from. Build it with `stet build examples/demo.stet -o tmp/demo`.
 
@@ -55,7 +59,7 @@ To stream entries many at a time, ask for batches until one is empty. To store t
 - `next_batch` and `next` can be mixed on one Reader. They share its `remaining` and the limits that it was opened with.
 - **Stop at an empty batch, and not at a short one.** If a batch meets `max_bytes` or damage after its first entry, it returns the entries before that, and the next call fails. So no entry is lost, but only an empty batch says that all is well.
 
-Batches take about as long as single entries. test/large_batches.stet reads `user:0` to `user:999999` either way in 0.04 s, or 0.16 s from tight bytes.
+Batches take about as long as single entries. test/large_batches.stet reads `user:0` to `user:999999` either way in 0.04 s, or 0.16 s from the tight form.
 
 ## Loading
 **Don't keep any entry until reading has reached its end with no failure.** One changed bit can give hundreds of entries that you never packed, before any call fails. So this example reads the bytes twice, and holds only one batch at a time.
@@ -105,11 +109,11 @@ For just a few items, the plain sorted form is usually smaller, and is used in p
 "Smaller than any list" means that the order isn't paid for. It's no promise to beat a compressed list: xz takes 364,436 bytes for the last row's sorted lines. Ordinary packing doesn't look for patterns inside the items, and only saves a prefix when more than 32 different items share it.
 
 ## Tight packing
-Tight packing finds two things from the items themselves, and still doesn't pay for their order:
+The tight form uses two things that are found from the items themselves, and still doesn't pay for their order:
 - **Which byte values occur at each position,** counted from an item's start. A position with ten values costs about 3.32 bits an item, whatever they are. The list of those values is stored once, and a position stays at eight bits if its list looks like it would cost more than it saves.
 - **A start and an ending that all the items share.** Each is stored once, however few the items are and whatever their lengths.
 
-**Choose it** for text UUIDs, hashes in hex, numbers, URLs, padded fields and the like. **Choose ordinary packing** for random bytes, or when time matters more than size. Tight packing is never larger, since it tries both and returns the ordinary bytes unless it can beat them. On identifiers, it takes two to four times as long to pack and to read. On very long items the difference is far greater: with one random item of 20 MB, packing takes 0.8 s in place of 0.005 s, and reading 0.4 s.
+**Choose tight packing** for text UUIDs, hashes in hex, numbers, URLs, padded fields and the like. **Choose ordinary packing** for random bytes, or when time matters more than size. Tight packing is never larger, since it tries both and returns the ordinary bytes unless it can beat them. On identifiers, it takes two to four times as long to pack, and the tight form takes that much longer to read. On very long items the difference is far greater: with one random item of 20 MB, packing takes 0.8 s in place of 0.005 s, and reading 0.4 s.
 
 | A million items | Ordinary | Tight | Encode, ordinary and tight | Decode, ordinary and tight |
 |-|-:|-:|-:|-:|
@@ -119,11 +123,11 @@ Tight packing finds two things from the items themselves, and still doesn't pay 
 | `https://example.org/users/N/profile.json`, for a random N below 10,000,000 | 14,106,749 | 631,787 | 0.3 s, 1.1 s | 0.15 s, 0.5 s |
 | `user:0` to `user:999999` | 756,775 | 123,814 | 0.15 s, 0.3 s | 0.05 s, 0.2 s |
 
-**It finds no other pattern.** It doesn't use how often each value occurs, how one position depends on another, or text that moves about between fields of varying length.
+**Tight packing finds no other pattern.** It doesn't use how often each value occurs, how one position depends on another, or text that moves about between fields of varying length.
 
 **A stray item can make all the others cost more,** since it adds its values to their positions, and shortens the start and the ending that all share. 100,000 of those URLs take about 102,000 bytes, and 448,000 with `null` among them. So pack different kinds of identifier separately.
 
-A Reader of tight bytes holds their shape, as well as one item. The shape takes about 9 bytes for each byte of the longest item, and one for each value that it lists. It's refused as damaged if it's larger than the packed bytes and the count of items could account for, so a few bytes can't claim a large one.
+A Reader of the tight form holds its shape, as well as one item. The shape takes about 9 bytes for each byte of the longest item, and one for each value that it lists. It's refused as damaged if it's larger than the packed bytes and the count of items could account for, so a few bytes can't claim a large one.
 
 ## What's proved
 These hold for bags of any size, short of running out of memory. What's said of a Reader holds whether it's read singly or in batches. proved.stet states the laws that span several calls.
@@ -134,9 +138,14 @@ Of bytes that came from ordinary or tight packing:
 - A batch is the next entries that were packed, and is only short if they've run out or the next one goes over `max_bytes`.
 - Each way of packing gives the same bytes for the same items. It doesn't matter what order they're in, whether they're listed or counted, or how their counts are divided among entries.
 - An ordinary encoding is the smaller of the plain form and the tree, and is the plain one if they tie. So it's never larger than a list that has a count, and then each item after its length.
-- A tight encoding is smaller than the ordinary one, or else is exactly the same bytes.
-- Under any limits, reading the tight bytes gives just what reading the ordinary ones does. That covers `decode`'s items or failure, and each of a Reader's answers and its `remaining`.
+- Tightly packed bytes are fewer than the ordinary ones, or else are exactly the same.
+- Under any limits, reading tightly packed bytes gives just what reading the ordinary ones does. That covers `decode`'s items or failure, and each of a Reader's answers and its `remaining`.
 - Encoding never panics or loops forever. `encode_counts` and `encode_counts_tight` fail just when the counts add up to more than an Int holds.
+
+Of those bytes, in any form, wherever they're cut short:
+- A Reader returns only entries that were packed, in order from the first and with their exact counts, and then fails. It never returns none or an empty batch. `decode` always fails.
+- The failure is that the bytes end too soon, unless what was packed is really beyond a limit.
+- Where tight packing gave fewer bytes than ordinary packing would, `Reader.new` fails.
 
 Of any bytes at all:
 - `decode` and `Reader.new` fail with `TooManyItems` exactly when the header, which is the count at the start of the bytes, claims more than `max_items`, and do so before any item is unpacked.
@@ -155,8 +164,8 @@ None of those rules says that the items from changed bytes were ever packed. One
 - That the bytes follow FORMAT.md, and so that stored bytes go on opening. The proofs show that today's writer and reader agree, and would still pass if both changed together. The bytes are compared with a slow encoder that shares no code with the package, on generated bags, on counts of every width, and on single splits of up to 2^34 items, or 2^56 if they're lopsided. The sizes and hashes of twenty packings of large bags, including those above, are fixed in test/large_bags.stet.
 - That the order's bits are really saved.
 - That tight packing saves what's described above, and that the tight form is used whenever it's smaller.
-- That tight bytes begin as a tree of no items would, which earlier versions refuse.
-- That bytes which are cut short or have more after them are refused, and that a Reader returns only true entries from bytes that were cut short.
+- That the tight form begins as a tree of no items would, which earlier versions refuse.
+- That bytes which have more after them are refused.
 - That damaged bytes only give `TooManyBytes` if the items read from them exceed the limit, and that damage in an entry is reported even if the entry claims to be too long.
 - That from damaged bytes, batches give the same entries and the same failure as reading singly.
 - That the example of loading fails only if a Reader does, and otherwise inserts every entry.

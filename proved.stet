@@ -418,18 +418,18 @@ pub fn tight_streams_the_same(
   claim if entries.sum(entry => entry.count) <= Int.max_value() { succeeds and result }
 
   ordinary_bytes = orderless.encode_counts(entries)
-  tight_bytes = orderless.encode_counts_tight(entries)
+  tightly_packed = orderless.encode_counts_tight(entries)
   var ordinary = orderless.Reader.new(
     ordinary_bytes, max_items, max_bytes,
   ) catch TooManyItems(refusal) {
-    _ = orderless.Reader.new(tight_bytes, max_items, max_bytes) catch TooManyItems(again) {
+    _ = orderless.Reader.new(tightly_packed, max_items, max_bytes) catch TooManyItems(again) {
       return again == refusal
     }
 
     return false
   }
 
-  var tight = orderless.Reader.new(tight_bytes, max_items, max_bytes)
+  var tight = orderless.Reader.new(tightly_packed, max_items, max_bytes)
   spec expected = Bag.of(entries).entries catch _ { [] }
   spec var entries_read = 0
   for call in calls {

@@ -1,5 +1,5 @@
-// Times reading a million keys singly and in batches, from ordinary and tight bytes, and exits with
-// 1 unless the batches have the right sizes and entries.
+// Times reading a million keys singly and in batches, from a tree and the tight form, and exits
+// with 1 unless the batches have the right sizes and entries.
 
 import orderless { BatchSize, OwnedEntry, Reader }
 

@@ -1,4 +1,4 @@
-// Apart from their size, tight bytes are just like ordinary ones.
+// Apart from their size, tightly packed bytes are just like ordinary ones.
 
 import orderless { CountOverflow, Entry, OwnedEntry, Reader, TooManyBytes, TooManyItems }
 import random
@@ -90,7 +90,7 @@ test "the limit on bytes counts a shared start or ending in each item" {
   }
 }
 
-test "a byte too few or too many is damage" {
+test "a byte too few or too many is damage to the tight form" {
   packed = orderless.encode_tight(with_a_long_start())
   (cut, extended) = (packed[..packed.size - 1], packed + [0])
   expect orderless.decode(cut, no_limit, any_size) fails :truncated
