@@ -105,3 +105,18 @@ test "a batch returns the entries before some damage, and every later call fails
     expect reader.next() fails :malformed
   }
 }
+
+test "the plain form withholds an entry if the item after it is cut short" {
+  packed: List<u8> = [4, 1, 'a', 5, 'b']
+  var batched = Reader.new(packed, max_items: 9, max_bytes: 99), singly = copy batched
+  expect batched.next_batch(1) fails :truncated
+  expect singly.next() fails :truncated
+  expect batched.remaining == 2 and singly.remaining == 2
+}
+
+test "a full batch of the plain form leaves an extra byte for the next call" {
+  packed: List<u8> = [4, 1, 'a', 1, 'b', 0]
+  var reader = Reader.new(packed, max_items: 9, max_bytes: 99)
+  expect reader.next_batch(2) == ["a", "b"].map(item => OwnedEntry { item: item.bytes, count: 1 })
+  expect reader.next_batch(2) fails :trailing_bytes
+}
