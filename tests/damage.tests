@@ -3,6 +3,7 @@
 import leb128
 import orderless { BatchSize, OwnedEntry, ReadFailure, Reader }
 import ../codec/samples { Piece }
+import ../codec/wire
 import ./packings { each_sample, packed_each_way }
 
 const no_limit = Int.max_value()
@@ -191,6 +192,35 @@ test "batches lose no entry, wherever the bytes are cut or changed, or the limit
 
   own_size = Reader.new(packed, no_limit, any_size).list().sum(entry => entry.item.size)
   for max_bytes in 0..=own_size { expect_same_as_singly(packed, max_bytes, calls) }
+}
+
+type BadItem = cut_short(Size) | out_of_order
+
+test "the plain form withholds just the entry before an item that's cut short or out of order" (
+  words: List<List<Piece>>,
+  bad_word: List<Piece>,
+  bad: BadItem,
+  calls: List<Call>,
+) {
+  bad_item = samples.item(bad_word)
+
+  // One of these extends the bad item, which is therefore out of order after them.
+  good_items = (words.map(word => samples.item(word)) + [bad_item + [0]]).sorted()
+  var packed = List<u8>()
+  leb128.put(edit packed, 2 * u64(good_items.size + 1))
+  for item in good_items { wire.put_length_prefixed(edit packed, item) }
+
+  good_size = packed.size
+  wire.put_length_prefixed(edit packed, bad_item)
+  if bad is :cut_short(kept) {
+    packed.truncate(good_size + kept % (packed.size - good_size))
+  }
+
+  var expected =
+    good_items.map(item => OwnedEntry { item, count: good_items.count(other => other == item) })
+  expected.dedup()
+  expect read_until_failure(packed) == (expected[..expected.size - 1], true)
+  expect_same_as_singly(packed, any_size, calls)
 }
 
 test "a made-up tree is refused, or gives a sorted bag" (
