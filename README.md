@@ -42,7 +42,7 @@ Both ways of reading open all three forms, without being told which. Reading fai
 **Limits.** A megabyte can stand for hundreds of gigabytes of items, so both ways of reading require both limits. Reaching a limit exactly is allowed.
 - `max_items` counts repeats, and is checked first. Empty items cost no bytes but do take memory, and only `max_items` limits those.
 - `max_bytes` limits the bytes of the items that are handed back, including any bytes that they share. `decode` counts every copy. A Reader counts each different item once, whatever its count, so if you make the copies yourself, limit those too.
-- A Reader returns each entry that fits. The call whose first entry would take it over `max_bytes` fails with `TooManyBytes`, and leaves `remaining` as it was. So does every call after that, even if a later item would fit. Damage that's found in reading an entry is `Damaged`, whatever length the entry claims.
+- Unless it finds damage, a Reader returns each entry that fits. The call whose first entry would take it over `max_bytes` fails with `TooManyBytes`, and leaves `remaining` as it was. So does every call after that, even if a later item would fit. Damage that's found in reading an entry is `Damaged`, whatever length the entry claims.
 - For no limit, on bytes that you trust, pass `max_items: Int.max_value(), max_bytes: Size.largest()`.
 
 **Damage.** There's no checksum, and a changed byte often decodes as other items with no failure. Checking for that is the job of whatever stores or sends the bytes. A Reader may return items that you never packed before it finds damage (see [Loading](#loading)), and only checks the end of the bytes when it's asked for an item after the last. So read until it returns none, as `for` does, or an empty batch.
@@ -55,9 +55,10 @@ examples/demo.stet is a program to start from. Build it with `stet build example
 To stream entries many at a time, ask for batches until one is empty. To store them, follow [Loading](#loading).
 
 - The size is at least 1, has no upper limit, and may differ from call to call. A smaller one is a bug in the caller, and panics. An entry takes one place, whatever its count.
-- Each batch is full, except that the last may be short. A full one doesn't read past its last entry. Once the entries have run out, every batch is empty.
+- Each batch is full, except that the last may be short. Once the entries have run out, every batch is empty.
+- A batch reads no further than as many calls of `next` would. In the plain form, each of those looks at the item after its entry, to see whether that's another copy. So there, an entry is withheld when the item after it is cut short or out of order. `04 01 61 05 62`, in hex, is `a` and then an item that's cut short, and fails without returning `a`.
 - `next_batch` and `next` can be mixed on one Reader. They share its `remaining` and the limits that it was opened with.
-- **Stop at an empty batch, and not at a short one.** If a batch meets `max_bytes` or damage after its first entry, it returns the entries before that, and the next call fails. So no entry is lost, but only an empty batch says that all is well.
+- **Stop at an empty batch, and not at a short one.** If a batch meets `max_bytes` or damage after its first entry, it returns the entries that `next` would have, and the next call fails. Only an empty batch says that reading has reached its end with no failure.
 
 Batches take about as long as single entries. test/large_batches.stet reads `user:0` to `user:999999` either way in 0.04 s, or 0.16 s from the tight form.
 
@@ -168,6 +169,7 @@ None of those rules says that the items from changed bytes were ever packed. One
 - That bytes which have more after them are refused.
 - That damaged bytes only give `TooManyBytes` if the items read from them exceed the limit, and that damage in an entry is reported even if the entry claims to be too long.
 - That from damaged bytes, batches give the same entries and the same failure as reading singly.
+- That the plain form withholds just the one entry before an item that's cut short or out of order.
 - That the example of loading fails only if a Reader does, and otherwise inserts every entry.
 - That a call without `max_bytes` doesn't compile.
 - That a tree which claims far more different items than its bytes could tell apart is refused at once, and that a shape which is too large for its bytes is refused. That these limits never refuse what was packed is proved.

@@ -402,6 +402,9 @@ pub Reader is Iterator {
   // TooManyBytes if that item would take it over `max_bytes`. Damage may only be found after some
   // items have been returned, or after them all. Once a call has failed, all the later ones give
   // the same failure.
+  //
+  // In the plain form it looks one item ahead, to count repeats. So it fails without returning an
+  // entry if the item after that is cut short or out of order.
   fn next(edit self) -> OwnedEntry? fails TooManyBytes | Damaged {
     claim never panics
     claim terminates
@@ -480,7 +483,7 @@ pub Reader is Iterator {
 
 // Returns the next `size` entries, as `next` would, or fewer if they're the last. Only an empty
 // batch means that all were read, since a batch that meets a failure after its first entry returns
-// the entries before it, and leaves the failure for the next call.
+// those that `next` would have, and leaves the failure for the next call.
 //
 // To store the batches, follow examples/load.stet, which keeps nothing if reading fails.
 pub fn Reader.next_batch(edit self, size: BatchSize) -> List<OwnedEntry>
@@ -491,7 +494,7 @@ pub fn Reader.next_batch(edit self, size: BatchSize) -> List<OwnedEntry>
   claim if succeeds and result.is_empty() { old @remaining == 0 }
   claim if succeeds and result.size < size { @remaining == 0 or @failure() is not none }
 
-  // A full batch doesn't read past its last entry.
+  // A batch reads no further than as many single entries would.
   claim Reader.next.calls.size <= size
 
   claim if succeeds { result.all(entry => entry.count > 0) }

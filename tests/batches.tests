@@ -95,7 +95,7 @@ test "an extra byte is reported after all the entries, whether or not they fill 
   expect reader.next() fails :trailing_bytes
 }
 
-test "a batch returns the entries before some damage, and every later call fails" {
+test "a batch that meets damage returns what it has read, and every later call fails" {
   packed: List<u8> = [8, 1, 'a', 1, 'c', 1, 'b', 1, 'd']
   var reader = Reader.new(packed, max_items: 4, max_bytes: 4)
   expect reader.next_batch(4) == [OwnedEntry { item: "a", count: 1 }]

@@ -180,7 +180,7 @@ test "any mix of batches and single entries gives what reading singly does, even
   expect_same_as_singly(packed, if max_bytes is some(limit) { limit } else { any_size }, calls)
 }
 
-test "batches lose no entry, wherever the bytes are cut or changed, or the limit falls" {
+test "batches match single entries, wherever the bytes are cut or changed, or the limit falls" {
   packed = each_sample()
   calls: List<Call> = [:batch(2), :single, :batch(1), :batch(7), :single, :batch(30)]
   for at in 0..packed.size {
