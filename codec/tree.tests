@@ -92,6 +92,28 @@ test "a coded byte may claim to tell 32 items apart, and no more" {
   }
 }
 
+// README.md's limit on memory rests on this.
+test "however a tree splits, each of its bytes leaves at most 8 branches pending" (
+  count: u16,
+  first: u8,
+  others: List<u8>,
+) {
+  // These are how many items go right, in turn. Each branch is left pending.
+  right_sizes = [max(first, 1)] + others
+  distinct = Int(count) % 2000 + 1
+  var splits = List<(Size, Size)>(), size = distinct
+  while size > 1 {
+    left = max(size - right_sizes[splits.size % right_sizes.size], 1)
+    splits.push((size, left))
+    size = left
+  }
+
+  bytes = forged(Summary { distinct, repeats: 0, shortest: 1 << 20, longest: 1 << 20 }, splits)
+  var reader = Reader.new(Input { rest: bytes }, distinct) catch :malformed { return }
+  expect reader.next() fails _
+  expect reader.walk.pending.size <= 8 * bytes.size and reader.item.size <= bytes.size
+}
+
 test "a tree of no items is refused" {
   expect Reader.new(Input { rest: [1, 0] }, 0) fails :malformed
 }

@@ -2,6 +2,7 @@
 
 import leb128
 import orderless { BatchSize, OwnedEntry, ReadFailure, Reader }
+import sim
 import ../codec/samples { Piece }
 import ../codec/wire
 import ./packings { each_sample, packed_each_way }
@@ -21,7 +22,17 @@ fn read_until_failure(packed: [u8]) -> (List<OwnedEntry>, Bool) {
   (entries, false)
 }
 
+// All that a reader allocates is at least the most that it holds, which README.md limits.
+fn expect_little_memory(packed: [u8]) {
+  allocated = sim.bytes_allocated(() => {
+    _ = Reader.new(packed, no_limit, max_bytes: 0).list() catch _ {}
+  })
+
+  expect allocated <= 800 * packed.size + 100_000
+}
+
 fn expect_refusal_or_sorted_bag(packed: [u8]) {
+  expect_little_memory(packed)
   (entries, has_failed) = read_until_failure(packed)
   for i in 1..entries.size { expect entries[i - 1].item < entries[i].item }
   expect entries.all(entry => entry.count > 0)
