@@ -18,7 +18,7 @@ None.
 12. Tight packing never takes more bytes than ordinary packing of the same items. Unless it takes fewer, it gives exactly the ordinary bytes.
 13. Reading tightly packed bytes gives me just what reading the ordinary bytes of the same items would, under any limits: the same items, counts, order and failures.
 14. The same items give the same tightly packed bytes, however I list them.
-15. Under small limits, a few bytes can't make a reader spend much time or memory, whatever shape they claim.
+15. Under small limits, a few bytes can't make a reader spend much time or memory, whatever shape they claim. More bytes can, up to the memory that README.md gives for each packed byte.
 16. A version from before tight packing never reads tightly packed bytes as other items.
 17. A batch never has more entries than I asked for.
 18. No entry comes twice or out of order, however I mix batches and single entries.

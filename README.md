@@ -43,6 +43,7 @@ Both ways of reading open all three forms, without being told which. Reading fai
 - `max_items` counts repeats, and is checked first. Empty items cost no bytes but do take memory, and only `max_items` limits those.
 - `max_bytes` limits the bytes of the items that are handed back, including any bytes that they share. `decode` counts every copy. A Reader counts each different item once, whatever its count, so if you make the copies yourself, limit those too.
 - Unless it finds damage, a Reader returns each entry that fits. The call whose first entry would take it over `max_bytes` fails with `TooManyBytes`, and leaves `remaining` as it was. So does every call after that, even if a later item would fit. Damage that's found in reading an entry is `Damaged`, whatever length the entry claims.
+- **Limit the size of the packed bytes too,** before you read them. Neither limit keeps a reader's own memory small, even with a `max_bytes` of 0. Apart from the packed bytes and the items that it hands back, each Reader or call of `decode` can take **up to 800 bytes of memory for each packed byte,** plus 100 kB. That's in a native build, and counts room that's reserved but not yet used. A made-up tree of 1 MB really takes 206 MB before it's refused, and a made-up tight form of 200 kB takes 57 MB.
 - For no limit, on bytes that you trust, pass `max_items: Int.max_value(), max_bytes: Size.largest()`.
 
 **Damage.** There's no checksum, and a changed byte often decodes as other items with no failure. Checking for that is the job of whatever stores or sends the bytes. A Reader may return items that you never packed before it finds damage (see [Loading](#loading)), and only checks the end of the bytes when it's asked for an item after the last. So read until it returns none, as `for` does, or an empty batch.
@@ -63,7 +64,7 @@ To stream entries many at a time, ask for batches until one is empty. To store t
 Batches take about as long as single entries. test/large_batches.stet reads `user:0` to `user:999999` either way in 0.04 s, or 0.16 s from the tight form.
 
 ## Loading
-**Don't keep any entry until reading has reached its end with no failure.** One changed bit can give hundreds of entries that you never packed, before any call fails. So this example reads the bytes twice, and holds only one batch at a time.
+**Don't keep any entry until reading has reached its end with no failure.** One changed bit can give hundreds of entries that you never packed, before any call fails. So this example reads the bytes twice. It holds just those bytes, two Readers and one batch at a time.
 
 ```stet
 import local/orderless { BatchSize, Count, OwnedEntry, Reader }
@@ -128,7 +129,7 @@ The tight form uses two things that are found from the items themselves, and sti
 
 **A stray item can make all the others cost more,** since it adds its values to their positions, and shortens the start and the ending that all share. 100,000 of those URLs take about 102,000 bytes, and 448,000 with `null` among them. So pack different kinds of identifier separately.
 
-A Reader of the tight form holds its shape, as well as one item. The shape takes about 9 bytes for each byte of the longest item, and one for each value that it lists. It's refused as damaged if it's larger than the packed bytes and the count of items could account for, so a few bytes can't claim a large one.
+A Reader of the tight form holds its shape, as well as one item. The shape takes about 9 bytes for each byte of the longest item, and one for each value that it lists. It's refused as damaged if it's larger than the packed bytes and the count of items could account for, so a few bytes can't claim a large one. But each packed byte can still list 255 values, so limit the size of the packed bytes too.
 
 ## What's proved
 These hold for bags of any size, short of running out of memory. What's said of a Reader holds whether it's read singly or in batches. proved.stet states the laws that span several calls.
@@ -171,5 +172,6 @@ None of those rules says that the items from changed bytes were ever packed. One
 - That from damaged bytes, batches give the same entries and the same failure as reading singly.
 - That the plain form withholds just the one entry before an item that's cut short or out of order.
 - That the example of loading fails only if a Reader does, and otherwise inserts every entry.
+- That a reader takes at most 800 bytes of memory for each packed byte, plus 100 kB. test/reader_memory.stet works that figure out, and measures the worst bytes that are known.
 - That a call without `max_bytes` doesn't compile.
 - That a tree which claims far more different items than its bytes could tell apart is refused at once, and that a shape which is too large for its bytes is refused. That these limits never refuse what was packed is proved.

@@ -161,7 +161,8 @@ fn encode_bag_tight(items: Bag) -> List<u8> {
 // Returns all the items in sorted order, each as many times as it was packed.
 //
 // A few bytes can stand for many long items, so `max_bytes` limits the sum of their lengths,
-// counting every copy. Empty items take memory too, and only `max_items` limits those.
+// counting every copy. Empty items take memory too, and only `max_items` limits those. Limit
+// `packed.size` as well, as `Reader.new` says.
 pub fn decode(packed: [u8], max_items: Count, max_bytes: Size) -> List<List<u8>>
     fails TooManyItems | TooManyBytes | Damaged {
   claim never panics
@@ -344,6 +345,9 @@ spec fn claimed_count(packed: [u8]) -> Int? {
 
 // Refuses bytes that claim more than `max_items` items, counting repeats. `max_bytes` limits the
 // sum of the lengths of the items that it returns, so it counts each different item once.
+//
+// Limit `packed.size` too. Even with a `max_bytes` of 0, a Reader can take up to 800 bytes of
+// memory for each packed byte, plus 100 kB.
 pub fn Reader.new(packed: [u8], max_items: Count, max_bytes: Size) -> Reader
     fails TooManyItems | Damaged {
   claim never panics
