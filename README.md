@@ -171,7 +171,7 @@ None of those rules says that the items from changed bytes were ever packed. One
 - That damaged bytes only give `TooManyBytes` if the items read from them exceed the limit, and that damage in an entry is reported even if the entry claims to be too long.
 - That from damaged bytes, batches give the same entries and the same failure as reading singly.
 - That the plain form withholds just the one entry before an item that's cut short or out of order.
-- That the example of loading fails only if a Reader does, and otherwise inserts every entry.
+- That the example of loading fails only if a Reader does, and otherwise inserts every entry. test/loading_memory.stet checks that it doesn't hold the whole bag.
 - That a reader takes at most 800 bytes of memory for each packed byte, plus 100 kB. test/reader_memory.stet works that figure out, and measures the worst bytes that are known.
 - That a call without `max_bytes` doesn't compile.
 - That a tree which claims far more different items than its bytes could tell apart is refused at once, and that a shape which is too large for its bytes is refused. That these limits never refuse what was packed is proved.
