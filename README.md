@@ -108,14 +108,14 @@ The first two are within 11 bytes of their own size less log2(n!) bits. Bags of 
 
 For just a few items, the plain sorted form is usually smaller, and is used in place of the tree. It's the count, and then each item after its length, with repeats written out.
 
-"Smaller than any list" means that the order isn't paid for. It's no promise to beat a compressed list: xz takes 364,436 bytes for the last row's sorted lines. Ordinary packing doesn't look for patterns inside the items, and only saves a prefix when more than 32 different items share it.
+"Smaller than any list" means that the order isn't paid for. It's no promise to beat a compressed list: xz takes 364,436 bytes for the last row's sorted lines. Ordinary packing doesn't look for patterns inside the items, and only saves a prefix when more than 32 different items share it. It spends time on any shared prefix, though, as [Long items](#long-items) shows.
 
 ## Tight packing
 The tight form uses two things that are found from the items themselves, and still doesn't pay for their order:
 - **Which byte values occur at each position,** counted from an item's start. A position with ten values costs about 3.32 bits an item, whatever they are. The list of those values is stored once, and a position stays at eight bits if its list looks like it would cost more than it saves.
 - **A start and an ending that all the items share.** Each is stored once, however few the items are and whatever their lengths.
 
-**Choose tight packing** for text UUIDs, hashes in hex, numbers, URLs, padded fields and the like. **Choose ordinary packing** for random bytes, or when time matters more than size. Tight packing is never larger, since it tries both and returns the ordinary bytes unless it can beat them. On identifiers, it takes two to four times as long to pack, and the tight form takes that much longer to read. On very long items the difference is far greater: with one random item of 20 MB, packing takes 0.8 s in place of 0.005 s, and reading 0.4 s.
+**Choose tight packing** for text UUIDs, hashes in hex, numbers, URLs, padded fields and the like. **Choose ordinary packing** for random bytes, or when time matters more than size. Tight packing is never larger, since it tries both and returns the ordinary bytes unless it can beat them. On identifiers, it takes two to four times as long to pack, and the tight form takes that much longer to read. On [long items](#long-items) the difference can be far greater.
 
 | A million items | Ordinary | Tight | Encode, ordinary and tight | Decode, ordinary and tight |
 |-|-:|-:|-:|-:|
@@ -130,6 +130,22 @@ The tight form uses two things that are found from the items themselves, and sti
 **A stray item can make all the others cost more,** since it adds its values to their positions, and shortens the start and the ending that all share. 100,000 of those URLs take about 102,000 bytes, and 448,000 with `null` among them. So pack different kinds of identifier separately.
 
 A Reader of the tight form holds its shape, as well as one item. The shape takes about 9 bytes for each byte of the longest item, and one for each value that it lists. It's refused as damaged if it's larger than the packed bytes and the count of items could account for, so a few bytes can't claim a large one. But each packed byte can still list 255 values, so limit the size of the packed bytes too.
+
+## Long items
+**Long items that are nearly the same are slow to pack,** either way. The tree takes a step for each bit of a start that several items share, even where that saves nothing.
+
+**Packing long items tightly takes far more memory,** even when it then returns the ordinary bytes, since it works out a shape for every position. Here that's about 17 more bytes for each byte of the longest item.
+
+test/long_items.stet measures these. The memory is what packing takes at its peak, beyond the items themselves.
+
+| Two random items of 20 MB | Packing | Packed | Time | Memory |
+|-|-|-:|-:|-:|
+| Unrelated | Ordinary | 40,000,009 | 0.03 s | 80 MB |
+| Unrelated | Tight | 40,000,009 | 1.7 s | 405 MB |
+| The same but for their last byte | Ordinary | 40,000,009 | 3.3 s | 80 MB |
+| The same but for their last byte | Tight | 20,000,174 | 4.9 s | 425 MB |
+
+A long item in the tight form can be slow to read too. 1,000 text UUIDs and one random item of 20 MB take 0.6 s to read from that, and 0.006 s from their ordinary bytes.
 
 ## What's proved
 These hold for bags of any size, short of running out of memory. What's said of a Reader holds whether it's read singly or in batches. proved.stet states the laws that span several calls.

@@ -37,7 +37,7 @@ I found no bug.
 - 25 large bags, packed both ways: ten million numbers, three million copies, 200 MB of hex, chains of prefixes, shared starts and endings of 1 MB, and a 20 MB item among a million small ones. All came back, and the slowest took 13 s to pack. Batches of 1, of 1,000 and of everything took about as long as single entries.
 
 ### For the owner to decide
-These are gaps that the documents or the claims already allow.
+These are gaps that the documents or the claims already allow. The owner has since settled the first, third and fourth: the answers stay, and README.md was corrected.
 
 1. **Should README.md's batch loop be used on bytes that haven't been checked?** Having no checksum is settled, but that loop stores each batch before the end is reached. I flipped one random bit in 1,000 tightly packed UUIDs, 1,000 times. In 996 of those a batch held entries that were never packed, typically about 350 of them. A later call failed in 978, by when the rows would have been inserted, and in 18 nothing failed. A caller has to check the bytes first, or undo its inserts on a failure.
 2. **Should a batch that meets a failure come back short?** With a limit of 11 bytes, a batch of 5 from the ticket's basket is `fig`, `kiwi` and `lime`, and only the next call fails. A loop that takes a short batch for the last one loses 503 items with no warning. README.md warns of it, and failing at once would break rule 7 in NOTES.md.
@@ -45,7 +45,7 @@ These are gaps that the documents or the claims already allow.
 4. **Does it matter that the plain form looks one item ahead?** It has to, to find an entry's count. So `04 01 61 05 62`, which is `a` and then an item that's cut short, fails as damaged on a batch of 1 without returning `a`, though "a full batch doesn't read past its last entry". `next` does the same.
 
 ## 2027-01-08: review of sizes, other builds and callers
-I found no wrong item, lost item or panic. One answer goes against a line of NOTES.md.
+I found no wrong item, lost item or panic. One answer goes against a line of NOTES.md. That line has since been corrected, and README.md now covers the second and third questions.
 
 ### Bug
 1. **Bytes from tight packing that were cut short aren't always refused by `Reader.new`.** This is minor, since the entries are true ones and the failure does come.

@@ -49,6 +49,7 @@ TooManyBytes is Shown {
 }
 
 // Packs items of any lengths, which may repeat. Their order has no effect on the result.
+// Long items that are nearly the same are slow to pack, as README.md's "Long items" shows.
 pub fn encode(items: [List<u8>]) -> List<u8> {
   claim never panics
   claim terminates
@@ -121,7 +122,8 @@ fn encode_bag(items: Bag) -> List<u8> {
 
 // Like `encode`, for items that have a shape, such as UUIDs as text. It doesn't pay for byte values
 // that no item has at a position, and pays only once for a start or an ending that they all share.
-// It's slower, and returns just what `encode` does unless it can return less.
+// It's slower, takes far more memory on long items, and returns just what `encode` does unless it
+// can return less.
 pub fn encode_tight(items: [List<u8>]) -> List<u8> {
   claim never panics
   claim terminates
