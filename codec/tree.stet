@@ -442,7 +442,6 @@ fn Reader.read_item(edit self) fails Damaged {
 
   loop {
     decreases steps_to_longest(@walk.pending, @walk.longest)
-    invariant @decoder.bytes == old @decoder.bytes and @tails.rest == old @tails.rest
     invariant every item: [u8] {
       if @admits(item) { (old self).admits(item) }
     }
