@@ -106,7 +106,7 @@ test/large_bags.stet measures these, and fails if a size changes. The times are 
 
 The first two are within 11 bytes of their own size less log2(n!) bits. Bags of mostly repeats save a little less than their order: the fourth would take about 32,900 bytes if it saved it all.
 
-For just a few items, the plain sorted form is usually smaller, and is used in place of the tree. It's the count, and then each item after its length, with repeats written out.
+For just a few items, the plain sorted form can be smaller, and is then used in place of the tree. It's the count, and then each item after its length, with repeats written out.
 
 "Smaller than any list" means that the order isn't paid for. It's no promise to beat a compressed list: xz takes 364,436 bytes for the last row's sorted lines. Ordinary packing doesn't look for patterns inside the items, and only saves a prefix when more than 32 different items share it. It spends time on any shared prefix, though, as [Long items](#long-items) shows.
 
@@ -179,7 +179,7 @@ Of any bytes at all:
 None of those rules says that the items from changed bytes were ever packed. One flipped bit can give many wrong items, and a Reader may return them before it fails, or never fail.
 
 ## What's only tested
-- That the bytes follow FORMAT.md, and so that stored bytes go on opening. The proofs show that today's writer and reader agree, and would still pass if both changed together. The bytes are compared with a slow encoder that shares no code with the package, on generated bags, on counts of every width, and on single splits of up to 2^34 items, or 2^56 if they're lopsided. The sizes and hashes of twenty packings of large bags, including those above, are fixed in test/large_bags.stet.
+- That the bytes follow FORMAT.md, and so that stored bytes go on opening. The proofs show that today's writer and reader agree, and would still pass if both changed together. The bytes are compared with a slow encoder that shares no code with the package, on generated bags, on counts of every width, and on single splits of up to 2^34 items, or 2^56 if they're lopsided. The sizes and hashes of twenty packings of large bags, including those of a million items above, are fixed in test/large_bags.stet.
 - That the order's bits are really saved.
 - That tight packing saves what's described above, and that the tight form is used whenever it's smaller.
 - That the tight form begins as a tree of no items would, which earlier versions refuse.

@@ -46,9 +46,8 @@ fn check(case: Case) -> Bool {
 
   is_right = packed.size == case.size and is_refused(packed, case.max_items)
   peak = peak_memory()
-  Console.print(
-    "{case.bytes}: {packed.size.with_commas()} bytes took {peak.with_commas()}, or {peak / packed.size} each"
-  )
+  memory = "{peak.with_commas()}, or {peak / packed.size} each"
+  Console.print("{case.bytes}: {packed.size.with_commas()} bytes took {memory}")
 
   is_small = peak <= memory_per_packed_byte * packed.size + fixed_memory
   if not is_right { Console.print("  WRONG SIZE OR ANSWER") }
