@@ -1,9 +1,7 @@
 import codec
 import random
 import ./codec/samples { Piece }
-
-const no_limit = Int.max_value()
-const any_size = Size.largest()
+import ./tests/helpers { any_size, form_of, no_limit, once }
 
 test "the plain form, worked by hand" {
   expect encode([]) == [0]
@@ -29,7 +27,7 @@ test "a reader gives each item once, with its count" {
   packed = encode(["b", "a", "b"])
   var reader = Reader.new(packed, 3, any_size)
   expect reader.remaining == 3
-  expect reader.next() == OwnedEntry { item: "a", count: 1 }
+  expect reader.next() == once("a")
   expect reader.remaining == 2
   expect reader.next() == OwnedEntry { item: "b", count: 2 }
   expect reader.next() is none
@@ -77,15 +75,14 @@ test "bags with many repeats and prefixes come back" (words: List<List<Piece>>) 
   expect decode(encode(items), items.size, any_size) == items.sorted()
 }
 
-fn is_tree(packed: [u8]) -> Bool { packed[0] % 2 == 1 }
-
 test "the tree is used just when it's smaller than the plain form" {
   var trees = 0
   for count in 0..20 {
     packed = encode(samples.random_items(count, 16))
     plain_size = 1 + 17 * count
-    expect if is_tree(packed) { packed.size < plain_size } else { packed.size == plain_size }
-    trees += Int(is_tree(packed))
+    is_tree = form_of(packed) == :tree
+    expect if is_tree { packed.size < plain_size } else { packed.size == plain_size }
+    trees += Int(is_tree)
   }
 
   expect trees >= 16

@@ -1,6 +1,7 @@
 // Reading a stream in batches.
 
 import orderless { BatchSize, Entry, OwnedEntry, Reader, TooManyBytes }
+import ./helpers { once, packed_each_way }
 
 const fig = OwnedEntry { item: "fig", count: 1 }
 const kiwi = OwnedEntry { item: "kiwi", count: 2 }
@@ -8,10 +9,6 @@ const lime = OwnedEntry { item: "lime", count: 1 }
 const pear = OwnedEntry { item: "pear", count: 500 }
 const plum = OwnedEntry { item: "plum", count: 3 }
 const fruit: List<OwnedEntry> = [fig, kiwi, lime, pear, plum]
-
-fn packed_each_way(entries: List<Entry>) -> List<u8> {
-  each(orderless.encode_counts(entries), orderless.encode_counts_tight(entries))
-}
 
 fn basket() -> List<u8> {
   packed_each_way(fruit.map(entry => Entry { item: entry.item, count: entry.count }))
@@ -98,7 +95,7 @@ test "an extra byte is reported after all the entries, whether or not they fill 
 test "a batch that meets damage returns what it has read, and every later call fails" {
   packed: List<u8> = [8, 1, 'a', 1, 'c', 1, 'b', 1, 'd']
   var reader = Reader.new(packed, max_items: 4, max_bytes: 4)
-  expect reader.next_batch(4) == [OwnedEntry { item: "a", count: 1 }]
+  expect reader.next_batch(4) == [once("a")]
   for _ in 0..3 {
     expect reader.remaining == 3
     expect reader.next_batch(4) fails :malformed
@@ -117,6 +114,6 @@ test "the plain form withholds an entry if the item after it is cut short" {
 test "a full batch of the plain form leaves an extra byte for the next call" {
   packed: List<u8> = [4, 1, 'a', 1, 'b', 0]
   var reader = Reader.new(packed, max_items: 9, max_bytes: 99)
-  expect reader.next_batch(2) == ["a", "b"].map(item => OwnedEntry { item: item.bytes, count: 1 })
+  expect reader.next_batch(2) == [once("a"), once("b")]
   expect reader.next_batch(2) fails :trailing_bytes
 }

@@ -2,14 +2,13 @@
 
 import orderless { Entry, OwnedEntry, Reader }
 import ../codec/samples
-import ./packings { form_of }
+import ./helpers { all_entries, form_of, once, packed_each_way, three_items }
 
 test "tightly packed bytes in the plain form open, and fail after their true entries" {
-  cut: List<u8> = [6, 1, 'a', 4, 'b', 'b', 'b', 'b', 1]
-  expect orderless.encode_tight(["c", "a", "bbbb"]) == cut + ['c']
+  expect orderless.encode_tight(["c", "a", "bbbb"]) == three_items
 
-  var reader = Reader.new(cut, max_items: 3, max_bytes: 6)
-  expect reader.next_batch(5) == [OwnedEntry { item: "a", count: 1 }]
+  var reader = Reader.new(three_items[..9], max_items: 3, max_bytes: 6)
+  expect reader.next_batch(5) == [once("a")]
   for _ in 0..3 {
     expect reader.remaining == 2
     expect reader.next_batch(5) fails :truncated
@@ -23,7 +22,7 @@ test "tightly packed bytes in the tree form open, and fail after their true entr
   expect packed == orderless.encode(ids) and form_of(packed) == :tree
 
   var reader = Reader.new(packed[..packed.size - 1], max_items: 1000, max_bytes: 16_000)
-  expect reader.next_batch(5000) == ids.sorted()[..999].map(item => OwnedEntry { item, count: 1 })
+  expect reader.next_batch(5000) == ids.sorted()[..999].map(item => once(item))
   expect reader.next_batch(5000) fails :truncated
 }
 
@@ -36,13 +35,9 @@ test "the tight form is refused on opening, wherever it's cut" {
   }
 }
 
-fn all_entries(packed: [u8]) -> List<OwnedEntry> {
-  Reader.new(packed, Int.max_value(), Size.largest()).list()
-}
-
 test "a cut inside the widest count or a long length is reported as a cut" {
   long = samples.random_items(2, 200)
   entries = long.map(item => Entry { item, count: each(1, Int.max_value() / 2) })
-  packed = each(orderless.encode_counts(entries), orderless.encode_counts_tight(entries))
+  packed = packed_each_way(entries)
   for size in 0..packed.size { expect all_entries(packed[..size]) fails :truncated }
 }

@@ -5,10 +5,9 @@ import orderless { BatchSize, OwnedEntry, ReadFailure, Reader }
 import sim
 import ../codec/samples { Piece }
 import ../codec/wire
-import ./packings { each_sample, packed_each_way }
-
-const no_limit = Int.max_value()
-const any_size = Size.largest()
+import ./helpers {
+  all_entries, any_size, each_sample, each_sample_from, no_limit, with_bit_flipped,
+}
 
 // Returns the entries that were read, and whether the reader then failed.
 fn read_until_failure(packed: [u8]) -> (List<OwnedEntry>, Bool) {
@@ -43,7 +42,7 @@ fn expect_refusal_or_sorted_bag(packed: [u8]) {
 
 test "bytes that are cut short give only true entries, and are then refused" {
   packed = each_sample()
-  whole = Reader.new(packed, no_limit, any_size).list()
+  whole = all_entries(packed)
   for size in 0..packed.size {
     (entries, _) = read_until_failure(packed[..size])
     expect entries == whole[..entries.size]
@@ -52,24 +51,19 @@ test "bytes that are cut short give only true entries, and are then refused" {
 }
 
 test "an extra byte is refused" (words: List<List<Piece>>, extra: u8) {
-  packed = packed_each_way(words)
+  packed = each_sample_from(words)
   expect orderless.decode(packed + [extra], no_limit, any_size) fails :trailing_bytes
 }
 
 test "any flipped bit is refused, or gives a sorted bag" {
   packed = each_sample()
-  for bit in 0..8 * packed.size {
-    var damaged = copy packed
-    damaged[bit / 8] ^= u8(1) << (bit % 8)
-    expect_refusal_or_sorted_bag(damaged)
-  }
+  for bit in 0..8 * packed.size { expect_refusal_or_sorted_bag(with_bit_flipped(packed, bit)) }
 }
 
 test "from damaged bytes too, max_bytes only refuses items that exceed it" {
   packed = each_sample()
   for bit in 0..8 * packed.size {
-    var damaged = copy packed
-    damaged[bit / 8] ^= u8(1) << (bit % 8)
+    damaged = with_bit_flipped(packed, bit)
     (entries, has_failed) = read_until_failure(damaged)
     size = entries.sum(entry => entry.count * entry.item.size)
     if has_failed {
@@ -126,8 +120,8 @@ test "max_bytes changes none of a reader's answers, even damage, until a whole e
   flipped_bit: Size?,
   max_bytes: u8,
 ) {
-  var packed = packed_each_way(words)
-  if flipped_bit is some(bit) { packed[bit / 8 % packed.size] ^= u8(1) << (bit % 8) }
+  var packed = each_sample_from(words)
+  if flipped_bit is some(bit) { packed = with_bit_flipped(packed, bit) }
   expect_same_until_over(packed, max_bytes)
 }
 
@@ -186,8 +180,8 @@ test "any mix of batches and single entries gives what reading singly does, even
   max_bytes: u8?,
   calls: List<Call>,
 ) {
-  var packed = packed_each_way(words)
-  if flipped_bit is some(bit) { packed[bit / 8 % packed.size] ^= u8(1) << (bit % 8) }
+  var packed = each_sample_from(words)
+  if flipped_bit is some(bit) { packed = with_bit_flipped(packed, bit) }
   expect_same_as_singly(packed, if max_bytes is some(limit) { limit } else { any_size }, calls)
 }
 
@@ -195,13 +189,11 @@ test "batches match single entries, wherever the bytes are cut or changed, or th
   packed = each_sample()
   calls: List<Call> = [:batch(2), :single, :batch(1), :batch(7), :single, :batch(30)]
   for at in 0..packed.size {
-    var damaged = copy packed
-    damaged[at] ^= 1
-    expect_same_as_singly(damaged, any_size, calls)
+    expect_same_as_singly(with_bit_flipped(packed, 8 * at), any_size, calls)
     expect_same_as_singly(packed[..at], any_size, calls)
   }
 
-  own_size = Reader.new(packed, no_limit, any_size).list().sum(entry => entry.item.size)
+  own_size = all_entries(packed).sum(entry => entry.item.size)
   for max_bytes in 0..=own_size { expect_same_as_singly(packed, max_bytes, calls) }
 }
 

@@ -1,13 +1,9 @@
 // The limit on bytes, as a Reader and `decode` each count it.
 
 import orderless { Entry, OwnedEntry, Reader, TooManyBytes, TooManyItems }
+import ./helpers { once, three_items }
 
 const max_items = 1_000_000
-
-// The plain form of a, bbbb and c.
-const three_items: List<u8> = [6, 1, 'a', 4, 'b', 'b', 'b', 'b', 1, 'c']
-
-fn once(item: [u8]) -> OwnedEntry { OwnedEntry { item, count: 1 } }
 
 test "decode counts every copy of an item, and a reader counts one" {
   item = List.filled(2000, u8('a'))

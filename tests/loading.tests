@@ -3,10 +3,10 @@
 import orderless { BatchSize, OwnedEntry, Reader, TooManyBytes }
 import ../codec/samples { Piece }
 import ../examples/load { Rows, load }
-import ./packings { each_sample, form_of, packed_each_way }
-
-const no_limit = Int.max_value()
-const any_size = Size.largest()
+import ./helpers {
+  all_entries, any_size, each_sample, each_sample_from, form_of, no_limit, once, three_items,
+  with_bit_flipped,
+}
 
 type FakeRows { kept: List<OwnedEntry> = [] }
 
@@ -15,11 +15,6 @@ FakeRows is Rows {
 }
 
 with Rows = FakeRows {}
-
-// What tight packing gives for c, a and bbbb.
-const three_items: List<u8> = [6, 1, 'a', 4, 'b', 'b', 'b', 'b', 1, 'c']
-
-fn once(item: [u8]) -> OwnedEntry { OwnedEntry { item, count: 1 } }
 
 test "every entry of whole bytes is kept" {
   expect orderless.encode_tight(["c", "a", "bbbb"]) == three_items
@@ -67,12 +62,12 @@ test "any bytes, under any limits, are kept whole or not at all" (
   max_bytes: u8?,
   batch_size: BatchSize,
 ) {
-  var packed = packed_each_way(words)
+  var packed = each_sample_from(words)
   match change {
     :unchanged => {}
     :cut(size) => packed.truncate(size % packed.size)
     :extended(byte) => packed.push(byte)
-    :flipped(bit) => packed[bit / 8 % packed.size] ^= u8(1) << (bit % 8)
+    :flipped(bit) => packed = with_bit_flipped(packed, bit)
   }
 
   item_limit = if max_items is some(limit) { Int(limit) } else { no_limit }
@@ -83,15 +78,13 @@ test "any bytes, under any limits, are kept whole or not at all" (
 test "each form is kept whole or not at all, wherever it's cut or changed, or the limit falls" {
   packed = each_sample()
   for at in 0..packed.size {
-    var changed = copy packed
-    changed[at] ^= 1
-    expect_all_or_nothing(changed, no_limit, any_size, batch_size: 2)
+    expect_all_or_nothing(with_bit_flipped(packed, 8 * at), no_limit, any_size, batch_size: 2)
     expect_all_or_nothing(packed[..at], no_limit, any_size, batch_size: 2)
   }
 
   expect_all_or_nothing(packed + [0], no_limit, any_size, batch_size: 2)
 
-  own_size = Reader.new(packed, no_limit, any_size).list().sum(entry => entry.item.size)
+  own_size = all_entries(packed).sum(entry => entry.item.size)
   for max_bytes in 0..=own_size {
     expect_all_or_nothing(packed, no_limit, max_bytes, batch_size: 2)
   }
@@ -99,9 +92,9 @@ test "each form is kept whole or not at all, wherever it's cut or changed, or th
 
 test "UUIDs that were never packed aren't kept, though a reader returns them before it fails" {
   uuids = samples.text_uuids(1000)
-  var packed = orderless.encode_tight(uuids)
-  expect form_of(packed) == :tight
-  packed[packed.size / 2] ^= 1
+  intact = orderless.encode_tight(uuids)
+  expect form_of(intact) == :tight
+  packed = with_bit_flipped(intact, 8 * (intact.size / 2))
 
   var reader = Reader.new(packed, max_items: 1000, max_bytes: 36_000)
   expect reader.next_batch(1000).any(entry => not uuids.has(entry.item))

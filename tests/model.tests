@@ -5,6 +5,7 @@ import orderless { Entry, OwnedEntry, Reader }
 import ../codec/range_coder { Encoder }
 import ../codec/samples { Piece }
 import ../codec/splits { Splits }
+import ./helpers { form_of }
 
 type Model {
   low: List<u8> = [0, 0, 0, 0, 0, 0, 0],
@@ -293,7 +294,7 @@ test "positions on each side of being worth listing are packed as the format say
       + List.filled_by(256, at => u8(Int(noise[at]) % (at + 1) * (1 + at % 3 * 2) % 256))
   })
 
-  expect orderless.encode_tight(items)[0] == 1
+  expect form_of(orderless.encode_tight(items)) == :tight
   expect_agreement(items)
 }
 

@@ -3,9 +3,7 @@
 import orderless { CountOverflow, Entry, OwnedEntry, Reader, TooManyBytes, TooManyItems }
 import random
 import ../codec/samples { Piece }
-
-const no_limit = Int.max_value()
-const any_size = Size.largest()
+import ./helpers { all_entries, any_size, form_of, no_limit, once, three_items }
 
 fn with_a_long_start() -> List<List<u8>> {
   start = List.filled_by(1000, i => u8(i % 250))
@@ -15,7 +13,7 @@ fn with_a_long_start() -> List<List<u8>> {
 test "bags that their shape doesn't help get the ordinary bytes" {
   expect orderless.encode_tight([]) == [0]
   expect orderless.encode_tight([""]) == [2, 0]
-  expect orderless.encode_tight(["c", "a", "bbbb"]) == [6, 1, 'a', 4, 'b', 'b', 'b', 'b', 1, 'c']
+  expect orderless.encode_tight(["c", "a", "bbbb"]) == three_items
 
   ids = samples.random_items(100_000, 16)
   expect orderless.encode_tight(ids) == orderless.encode(ids)
@@ -37,7 +35,7 @@ test "a tie goes to the ordinary bytes" {
 
 test "items are sorted by their own bytes, with their ending" {
   packed = orderless.encode_tight(["img/1_thumb.jpg", "img/12_thumb.jpg"])
-  expect packed[0] == 1
+  expect form_of(packed) == :tight
   expect orderless.decode(packed, 2, 31) == ["img/12_thumb.jpg", "img/1_thumb.jpg"]
 }
 
@@ -83,7 +81,7 @@ test "the limit on bytes counts a shared start or ending in each item" {
   expect orderless.decode(packed, 30, 30_029) fails TooManyBytes { max_bytes: 30_029 }
 
   var reader = Reader.new(packed, 30, 10_000)
-  for item in items[..9] { expect reader.next() == OwnedEntry { item, count: 1 } }
+  for item in items[..9] { expect reader.next() == once(item) }
   for _ in 0..3 {
     expect reader.next() fails TooManyBytes { max_bytes: 10_000 }
     expect reader.remaining == 21
@@ -96,5 +94,5 @@ test "a byte too few or too many is damage to the tight form" {
   expect orderless.decode(cut, no_limit, any_size) fails :truncated
   expect Reader.new(cut, no_limit, any_size) fails :truncated
   expect orderless.decode(extended, no_limit, any_size) fails :trailing_bytes
-  expect Reader.new(extended, no_limit, any_size).list() fails :trailing_bytes
+  expect all_entries(extended) fails :trailing_bytes
 }
