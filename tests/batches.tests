@@ -1,7 +1,13 @@
 // Reading a stream in batches.
 
-import orderless { BatchSize, Entry, OwnedEntry, Reader, TooManyBytes }
-import ./helpers { once, packed_each_way }
+import leb128
+import orderless { BatchSize, Damaged, Entry, OwnedEntry, ReadFailure, Reader, TooManyBytes }
+import ../codec/samples { Piece }
+import ../codec/wire
+import ./helpers {
+  all_entries, any_size, each_sample, each_sample_from, no_limit, once, packed_each_way,
+  read_until_failure, with_bit_flipped,
+}
 
 const fig = OwnedEntry { item: "fig", count: 1 }
 const kiwi = OwnedEntry { item: "kiwi", count: 2 }
@@ -116,4 +122,97 @@ test "a full batch of the plain form leaves an extra byte for the next call" {
   var reader = Reader.new(packed, max_items: 9, max_bytes: 99)
   expect reader.next_batch(2) == [once("a"), once("b")]
   expect reader.next_batch(2) fails :trailing_bytes
+}
+
+type Call = single | batch(BatchSize)
+type Answer = entries(List<OwnedEntry>) | failed(ReadFailure)
+
+fn answer(edit reader: Reader, call: Call) -> Answer {
+  Answer.entries(match call {
+    :single => if reader.next() is some(entry) { [entry] } else { [] }
+    :batch(size) => reader.next_batch(size)
+  }) catch failure {
+    match failure {
+      TooManyBytes(refusal) => :failed(:too_many_bytes(refusal))
+      Damaged(damage) => :failed(:damaged(damage))
+    }
+  }
+}
+
+// Reads the bytes singly, and expects the calls to share out just those entries, and then to give
+// the answer that ended them.
+fn expect_same_as_singly(packed: [u8], max_bytes: Size, calls: [Call]) {
+  var singly = Reader.new(packed, no_limit, max_bytes) catch Damaged(_) { return }
+  var reader = copy singly, remaining = singly.remaining, entries = List<OwnedEntry>()
+  var last_answer = answer(edit singly, :single)
+  while last_answer is :entries([entry]) {
+    entries.push(entry)
+    last_answer = answer(edit singly, :single)
+  }
+
+  var left = entries[..]
+  for call in calls + [:batch(no_limit), :batch(1), :single] {
+    wanted = match call {
+      :single => 1
+      :batch(size) => size
+    }
+
+    due = left[..min(wanted, left.size)]
+    left = left[due.size..]
+    remaining -= due.sum(entry => entry.count)
+    expect answer(edit reader, call) == if due.is_empty() { last_answer } else { :entries(due) }
+    expect reader.remaining == remaining
+  }
+}
+
+test "any mix of batches and single entries gives what reading singly does, even after damage" (
+  words: List<List<Piece>>,
+  flipped_bit: Size?,
+  max_bytes: u8?,
+  calls: List<Call>,
+) {
+  var packed = each_sample_from(words)
+  if flipped_bit is some(bit) { packed = with_bit_flipped(packed, bit) }
+  expect_same_as_singly(packed, if max_bytes is some(limit) { limit } else { any_size }, calls)
+}
+
+test "batches match single entries, wherever the bytes are cut or changed, or the limit falls" {
+  packed = each_sample()
+  calls: List<Call> = [:batch(2), :single, :batch(1), :batch(7), :single, :batch(30)]
+  for at in 0..packed.size {
+    expect_same_as_singly(with_bit_flipped(packed, 8 * at), any_size, calls)
+    expect_same_as_singly(packed[..at], any_size, calls)
+  }
+
+  own_size = all_entries(packed).sum(entry => entry.item.size)
+  for max_bytes in 0..=own_size { expect_same_as_singly(packed, max_bytes, calls) }
+}
+
+type BadItem = cut_short(Size) | out_of_order
+
+test "the plain form withholds just the entry before an item that's cut short or out of order" (
+  words: List<List<Piece>>,
+  bad_word: List<Piece>,
+  bad: BadItem,
+  calls: List<Call>,
+) {
+  bad_item = samples.item(bad_word)
+
+  // One of these extends the bad item, which is therefore out of order after them.
+  good_items = (words.map(word => samples.item(word)) + [bad_item + [0]]).sorted()
+  var packed = List<u8>()
+  leb128.put(edit packed, 2 * u64(good_items.size + 1))
+  for item in good_items { wire.put_length_prefixed(edit packed, item) }
+
+  good_size = packed.size
+  wire.put_length_prefixed(edit packed, bad_item)
+  if bad is :cut_short(kept) {
+    packed.truncate(good_size + kept % (packed.size - good_size))
+  }
+
+  var expected =
+    good_items.map(item => OwnedEntry { item, count: good_items.count(other => other == item) })
+  expected.dedup()
+  expect read_until_failure(packed) == (expected[..expected.size - 1], true)
+  expect_same_as_singly(packed, any_size, calls)
 }

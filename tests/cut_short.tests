@@ -1,8 +1,11 @@
 // Packed bytes that have lost their end.
 
-import orderless { Entry, OwnedEntry, Reader }
+import orderless { Entry, Reader }
 import ../codec/samples
-import ./helpers { all_entries, form_of, once, packed_each_way, three_items }
+import ./helpers {
+  all_entries, any_size, each_sample, form_of, no_limit, once, packed_each_way, read_until_failure,
+  three_items,
+}
 
 test "tightly packed bytes in the plain form open, and fail after their true entries" {
   expect orderless.encode_tight(["c", "a", "bbbb"]) == three_items
@@ -40,4 +43,14 @@ test "a cut inside the widest count or a long length is reported as a cut" {
   entries = long.map(item => Entry { item, count: each(1, Int.max_value() / 2) })
   packed = packed_each_way(entries)
   for size in 0..packed.size { expect all_entries(packed[..size]) fails :truncated }
+}
+
+test "bytes that are cut short give only true entries, and are then refused" {
+  packed = each_sample()
+  whole = all_entries(packed)
+  for size in 0..packed.size {
+    (entries, _) = read_until_failure(packed[..size])
+    expect entries == whole[..entries.size]
+    expect orderless.decode(packed[..size], no_limit, any_size) fails :truncated
+  }
 }

@@ -64,3 +64,15 @@ pub fn with_bit_flipped(take packed: List<u8>, bit: Size) -> List<u8> {
 pub fn all_entries(packed: [u8]) -> List<OwnedEntry> {
   Reader.new(packed, no_limit, any_size).list()
 }
+
+// Returns the entries that were read, and whether the reader then failed.
+pub fn read_until_failure(packed: [u8]) -> (List<OwnedEntry>, Bool) {
+  var entries = List<OwnedEntry>()
+  {
+    for entry in Reader.new(packed, no_limit, any_size) { entries.push(entry) }
+  } catch orderless.Damaged(_) {
+    return (entries, true)
+  }
+
+  (entries, false)
+}

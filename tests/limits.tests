@@ -1,7 +1,11 @@
 // The limit on bytes, as a Reader and `decode` each count it.
 
-import orderless { Entry, OwnedEntry, Reader, TooManyBytes, TooManyItems }
-import ./helpers { once, three_items }
+import orderless { Damaged, Entry, OwnedEntry, Reader, TooManyBytes, TooManyItems }
+import ../codec/samples { Piece }
+import ./helpers {
+  any_size, each_sample, each_sample_from, no_limit, once, read_until_failure, three_items,
+  with_bit_flipped,
+}
 
 const max_items = 1_000_000
 
@@ -80,4 +84,72 @@ test "empty items cost no bytes" {
   packed: List<u8> = [0xd1, 0x0f, 0x03, 0xff, 0xff, 0x80]
   expect orderless.decode(packed, max_items, 0) == List.filled(1000, List<u8>())
   expect Reader.new(packed, max_items, 0).list() == [OwnedEntry { item: "", count: 1000 }]
+}
+
+test "from damaged bytes too, max_bytes only refuses items that exceed it" {
+  packed = each_sample()
+  for bit in 0..8 * packed.size {
+    damaged = with_bit_flipped(packed, bit)
+    (entries, has_failed) = read_until_failure(damaged)
+    size = entries.sum(entry => entry.count * entry.item.size)
+    if has_failed {
+      expect orderless.decode(damaged, no_limit, max_bytes: size) fails Damaged(_)
+    } else {
+      expect orderless.decode(damaged, no_limit, max_bytes: size) succeeds
+    }
+
+    if size > 0 {
+      expect orderless.decode(damaged, no_limit, max_bytes: size - 1) fails TooManyBytes { .. }
+    }
+  }
+}
+
+// Reads the bytes with and without the limit, until well after either reader has stopped.
+fn expect_same_until_over(packed: [u8], max_bytes: Size) {
+  var unlimited = Reader.new(packed, no_limit, any_size) catch Damaged(damage) {
+    expect Reader.new(packed, no_limit, max_bytes) fails Damaged(same) and same == damage
+    return
+  }
+
+  var reader = Reader.new(packed, no_limit, max_bytes), size = 0
+  loop {
+    remaining = unlimited.remaining
+    found = unlimited.next() catch Damaged(damage) {
+      for _ in 0..3 { expect reader.next() fails Damaged(same) and same == damage }
+
+      expect reader.remaining == remaining
+      return
+    }
+
+    if found is some(entry) { size += entry.item.size }
+    if size > max_bytes {
+      for _ in 0..3 {
+        expect reader.next() fails TooManyBytes(refusal) and refusal.max_bytes == max_bytes
+      }
+
+      expect reader.remaining == remaining
+      return
+    }
+
+    expect reader.next() == found
+    if found is none { return }
+  }
+}
+
+test "max_bytes changes none of a reader's answers, even damage, until a whole entry goes over it" (
+  words: List<List<Piece>>,
+  flipped_bit: Size?,
+  max_bytes: u8,
+) {
+  var packed = each_sample_from(words)
+  if flipped_bit is some(bit) { packed = with_bit_flipped(packed, bit) }
+  expect_same_until_over(packed, max_bytes)
+}
+
+test "a reader with no room left still reports damage in the next entry" {
+  packed = each_sample()
+  for size in 0..packed.size {
+    (entries, _) = read_until_failure(packed[..size])
+    expect_same_until_over(packed[..size], entries.sum(entry => entry.item.size))
+  }
 }
