@@ -1,7 +1,7 @@
 import codec
 import random
 import ./codec/samples { Piece }
-import ./tests/helpers { any_size, form_of, no_limit, once }
+import ./tests/helpers { any_size, form_of, no_limit, once, packed_each_way }
 
 test "the plain form, worked by hand" {
   expect encode([]) == [0]
@@ -21,6 +21,34 @@ test "any order gives the same bytes" (items: List<List<u8>>, seed: u64) {
 test "counts stand for repeats" {
   counted = encode_counts([Entry { item: "b", count: 2 }, Entry { item: "a" }, Entry { item: "b" }])
   expect counted == encode(["b", "b", "a", "b"])
+}
+
+test "entries whose counts are all 0 pack as no items" {
+  expect packed_each_way([Entry { item: "a", count: 0 }, Entry { item: "b", count: 0 }]) == [0]
+}
+
+test "items sort by their unsigned bytes, with a prefix first" {
+  items: List<List<u8>> = [[0xff], [0x80], [0x7f], [0, 0], [0], []]
+  packed = each(encode(items), encode_tight(items))
+  expect codec.hex(packed) == "0d0659c5ff869a4f00"
+  expect decode(packed, max_items: 6, max_bytes: 6) == items.reversed()
+}
+
+test "a plain form opens even where the writer would have chosen a tree" {
+  copies: List<List<u8>> = ["a", "a", "a", "a"]
+  expect codec.hex(encode(copies)) == "0901e861"
+
+  packed: List<u8> = [8, 1, 'a', 1, 'a', 1, 'a', 1, 'a']
+  expect Reader.new(packed, 4, max_bytes: 1).list() == [OwnedEntry { item: "a", count: 4 }]
+  expect decode(packed, 4, max_bytes: 4) == copies
+  expect decode(packed, 4, max_bytes: 3) fails TooManyBytes { max_bytes: 3 }
+}
+
+test "a count and a length may be padded" {
+  padded: List<u8> = [0x82, 0, 0x81, 0, 'a']
+  expect decode(padded, max_items: 1, max_bytes: 1) == ["a"]
+  expect Reader.new(padded, max_items: 1, max_bytes: 1).list() == [once("a")]
+  expect encode(["a"]) == [2, 1, 'a']
 }
 
 test "a reader gives each item once, with its count" {

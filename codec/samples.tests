@@ -39,3 +39,6 @@ pub fn text_uuids(count: Size) -> List<List<u8>> {
 pub fn file_names(words: [List<Piece>]) -> List<List<u8>> {
   words.map(word => concat(["pictures/", item(word), "_thumbnail.jpg"]))
 }
+
+// These are `user:0`, `user:1` and so on.
+pub fn user_keys(count: Size) -> List<List<u8>> { List.filled_by(count, i => concat(["user:{i}"])) }

@@ -98,6 +98,32 @@ test "an extra byte is reported after all the entries, whether or not they fill 
   expect reader.next() fails :trailing_bytes
 }
 
+test "a second copy of the packed bytes is refused after the entries of the first" {
+  keys = samples.user_keys(1000)
+  packed = packed_each_way(keys.map(item => Entry { item }))
+  doubled = packed + packed
+  var reader = Reader.new(doubled, max_items: 2000, max_bytes: 20_000)
+  expect reader.next_batch(5000) == keys.sorted().map(key => once(key))
+  expect reader.remaining == 0
+  expect reader.next_batch(5000) fails :trailing_bytes
+}
+
+test "a copy of a reader has its own place, room and failure" {
+  keys = samples.user_keys(1000)
+  packed = packed_each_way(keys.map(item => Entry { item }))
+  var original = Reader.new(packed, max_items: 1000, max_bytes: 19)
+  expect original.next() == once("user:0")
+
+  var copied = copy original
+  expect original.next_batch(5) == [once("user:1"), once("user:10")]
+  expect original.remaining == 997
+  expect original.next_batch(5) fails TooManyBytes { max_bytes: 19 }
+
+  expect copied.remaining == 999
+  expect copied.next_batch(5) == [once("user:1"), once("user:10")]
+  expect copied.next_batch(5) fails TooManyBytes { max_bytes: 19 }
+}
+
 test "a batch that meets damage returns what it has read, and every later call fails" {
   packed: List<u8> = [8, 1, 'a', 1, 'c', 1, 'b', 1, 'd']
   var reader = Reader.new(packed, max_items: 4, max_bytes: 4)

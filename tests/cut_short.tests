@@ -30,7 +30,7 @@ test "tightly packed bytes in the tree form open, and fail after their true entr
 }
 
 test "the tight form is refused on opening, wherever it's cut" {
-  keys = List.filled_by(1000, i => concat(["user:{i}"]))
+  keys = samples.user_keys(1000)
   packed = orderless.encode_tight(keys)
   expect packed.size == 148 and orderless.encode(keys).size == 780
   for size in 0..148 {

@@ -1,11 +1,11 @@
 // README.md's example of loading, which is examples/load.stet.
 
-import orderless { BatchSize, OwnedEntry, Reader, TooManyBytes }
+import orderless { BatchSize, Entry, OwnedEntry, Reader, TooManyBytes, TooManyItems }
 import ../codec/samples { Piece }
 import ../examples/load { Rows, load }
 import ./helpers {
-  all_entries, any_size, each_sample, each_sample_from, form_of, no_limit, once, three_items,
-  with_bit_flipped,
+  all_entries, any_size, each_sample, each_sample_from, form_of, no_limit, once, packed_each_way,
+  three_items, with_bit_flipped,
 }
 
 type FakeRows { kept: List<OwnedEntry> = [] }
@@ -40,6 +40,25 @@ test "nothing is kept if the last entry goes over the limit" {
 test "a change that reading can't notice is kept" {
   load(three_items[..9] + ['g'], max_items: 3, max_bytes: 6)
   expect Rows.kept == [once("a"), once("bbbb"), once("g")]
+}
+
+test "a batch has 1,000 entries unless a size is given" {
+  keys = samples.user_keys(2500)
+  load(packed_each_way(keys.map(item => Entry { item })), max_items: 2500, max_bytes: 21_390)
+  expect Rows.insert.calls.map(call => call.args.batch.size) == [1000, 1000, 500]
+  expect Rows.kept == keys.sorted().map(key => once(key))
+}
+
+test "there's no insert if there are too many items" {
+  keys = samples.user_keys(2500)
+  packed = packed_each_way(keys.map(item => Entry { item }))
+  expect load(packed, max_items: 2499, max_bytes: 21_390) fails TooManyItems { .. }
+  expect Rows.insert never called
+}
+
+test "there's no insert for a bag of no items" {
+  load([0], max_items: 2500, max_bytes: 21_390)
+  expect Rows.insert never called
 }
 
 // Expects loading to keep all that a Reader returns, or if that fails, to fail and keep nothing.

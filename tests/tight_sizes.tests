@@ -86,6 +86,13 @@ test "a start or an ending is paid for once, however few the items are" {
   expect_at_most(1200, List.filled_by(count, i => [u8(i)] + long))
 }
 
+test "ordinary packing saves a shared start too, once more than 32 items have it" {
+  (count, ordinary_size, tight_size) = each((32, 32_025, 1018), (33, 1016, 1016))
+  items = List.filled_by(count, last => List.filled(1000, u8('x')) + [u8(last)])
+  expect orderless.encode(items).size == ordinary_size
+  expect orderless.encode_tight(items).size == tight_size
+}
+
 test "a start and an ending are paid for once each, even if they overlap in the shortest item" {
   expect_at_most(2100, List.filled_by(30, i => long + [u8(i)] + long) + [long])
 }
