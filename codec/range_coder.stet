@@ -5,7 +5,7 @@
 // in. Both sides see that interval through a window of seven bytes, which slides along whenever the
 // interval is narrower than one step of the window's first byte.
 
-part interval
+part range_coder/interval
 
 import ./wire { Damaged }
 

@@ -2,7 +2,7 @@
 // that all the items share. Given their shape, each of a stem's bytes is a digit, whose radix is
 // the number of values at its position.
 
-part listing
+part shape/listing
 
 import ./adaptive { Coded, Number }
 import ./range_coder { Decoder, Encoder, Interval }

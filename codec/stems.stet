@@ -5,7 +5,7 @@
 // bits than a head would, and n of those add up to log2(n!). The other digits are coded as they
 // are.
 
-part heads
+part stems/heads
 
 import ./adaptive { Coded, Number }
 import ./range_coder { Decoder, Encoder, Interval, Total }

@@ -4,7 +4,7 @@
 // has the shape of the stems, and then each stem with how often its item is repeated. The stems are
 // in the order of their items, which isn't always their own: `12_` sorts before `1_`.
 
-part tight_form
+part tight/form
 
 import leb128
 import ./adaptive { Coded, Number }

@@ -9,7 +9,7 @@
 // Each item is followed by how often it's repeated. The second part has the tails, which are the
 // remaining whole bytes of the lone items, as they are.
 
-part branches, order, progress
+part tree/branches, tree/order, tree/form
 
 import leb128
 import ./adaptive { Flag, Number }
