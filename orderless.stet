@@ -6,7 +6,9 @@
 pub module
 
 import leb128
-import ./codec/bag { after_first, bytes_in, is_ascending, is_first, is_start_of, listed, repeated }
+import ./codec/bag {
+  after_first, bytes_in, is_ascending, is_first, is_start_of, expanded, repeated,
+}
 import ./codec/plain
 import ./codec/tight
 import ./codec/tree
@@ -83,7 +85,7 @@ pub spec fn is_packing_of(packed: [u8], items: Bag) -> Bool {
   plain_header = leb128.encoding(2 * items.total)
   tree_header = leb128.encoding(2 * items.total + 1)
   tight_start = leb128.encoding(tight_header) + leb128.encoding(items.total)
-  packed == plain_header + plain.form_of(items.entries)
+  packed == plain_header + plain.bytes_of(items.entries)
     or (packed.starts_with(tree_header) and tree.is_form_of(packed[tree_header.size..], items))
     or (packed.starts_with(tight_start) and tight.is_form_of(packed[tight_start.size..], items))
 }
@@ -97,9 +99,9 @@ pub spec fn is_ordinary(packed: [u8]) -> Bool {
 pub spec fn is_smallest(packed: [u8], items: Bag) -> Bool {
   plain_header = leb128.encoding(2 * items.total)
   tree_header = leb128.encoding(2 * items.total + 1)
-  plain_size = plain_header.size + bag.listed_size(items.entries)
+  plain_size = plain_header.size + bag.plain_form_size(items.entries)
   packed.size <= plain_size
-    and (packed.size < plain_size or packed == plain_header + plain.form_of(items.entries))
+    and (packed.size < plain_size or packed == plain_header + plain.bytes_of(items.entries))
     and (items.total == 0 or packed.size <= tree_header.size + tree.form_size(items))
 }
 
@@ -189,7 +191,7 @@ pub fn decode(packed: [u8], max_items: Count, max_bytes: Size) -> List<List<u8>>
       if bytes_in(packed_bag.entries) > max_bytes {
         fails TooManyBytes
       } else {
-        succeeds and result == listed(packed_bag.entries)
+        succeeds and result == expanded(packed_bag.entries)
       }
     }
   }
@@ -218,7 +220,7 @@ pub fn decode(packed: [u8], max_items: Count, max_bytes: Size) -> List<List<u8>>
         entries = packed_bag.entries
         0 <= entries_read <= entries.size
           and reader.holds(entries[entries_read..])
-          and items == listed(entries[..entries_read])
+          and items == expanded(entries[..entries_read])
           and bytes_in(entries[..entries_read]) + room == max_bytes
       }
     }

@@ -18,14 +18,14 @@ pub proof fn items_come_back(items: [List<u8>], max_items: Count, max_bytes: Siz
 
   entries = items.map(item => Entry { item })
   if Bag.of(entries) returns packed_bag {
-    unpacked = bag.listed(packed_bag.entries)
+    unpacked = bag.expanded(packed_bag.entries)
     prove every item in items + unpacked { unpacked.count_of(item) == items.count_of(item) } by {
-      bag.listing_keeps_counts(packed_bag.entries, item)
+      bag.expanding_keeps_counts(packed_bag.entries, item)
       each_counts_once(items, item)
     }
 
     prove is_permutation(unpacked, items)
-    bag.listing_is_sorted(packed_bag.entries)
+    bag.expanding_keeps_order(packed_bag.entries)
     prove unpacked == items.sorted()
   }
 }
@@ -292,12 +292,12 @@ pub proof fn order_is_ignored(a: [List<u8>], b: [List<u8>]) {
 pub proof fn counts_stand_for_repeats(items: [List<u8>], entries: List<Entry>) {
   require every item: [u8] { items.count_of(item) == count_of(entries, item) }
 
-  claim if orderless.encode(items) returns listed {
-    if orderless.encode_counts(entries) returns counted { listed == counted }
+  claim if orderless.encode(items) returns repeated {
+    if orderless.encode_counts(entries) returns counted { repeated == counted }
   }
 
-  claim if orderless.encode_tight(items) returns listed {
-    if orderless.encode_counts_tight(entries) returns counted { listed == counted }
+  claim if orderless.encode_tight(items) returns repeated {
+    if orderless.encode_counts_tight(entries) returns counted { repeated == counted }
   }
 
   only_counts_matter(items.map(item => Entry { item }), entries)

@@ -31,9 +31,9 @@ pub spec fn bytes_in(entries: [Entry]) -> Int {
 }
 
 // Each item, as many times as its count says.
-pub spec fn listed(entries: [Entry]) -> List<List<u8>> {
+pub spec fn expanded(entries: [Entry]) -> List<List<u8>> {
   last = entries.last() else return []
-  listed(entries[..entries.size - 1]) + repeated(last.item, last.count)
+  expanded(entries[..entries.size - 1]) + repeated(last.item, last.count)
 }
 
 pub spec fn repeated(item: [u8], count: Int) -> List<List<u8>> {
@@ -62,8 +62,8 @@ pub spec fn after_first(entries: [Entry]) -> [Entry] { entries[min(1, entries.si
 
 pub spec fn prefixed_size(item: [u8]) -> Int { leb128.encoding(item.size).size + item.size }
 
-// The bytes that it takes to list every copy of every item after its length.
-pub spec fn listed_size(entries: [Entry]) -> Int {
+// The plain form has every copy of every item, after its length.
+pub spec fn plain_form_size(entries: [Entry]) -> Int {
   entries.sum(entry => entry.count * prefixed_size(entry.item))
 }
 
@@ -72,7 +72,10 @@ pub fn Bag.of(take given: List<Entry>) -> Bag fails CountOverflow {
   claim fails == ((old given).sum(entry => entry.count) > Int.max_value())
   claim if succeeds { result.total == (old given).sum(entry => entry.count) }
   claim if succeeds { bytes_in(result.entries) == bytes_in(old given) }
-  claim if succeeds { listed_size(result.entries) == listed_size(old given) }
+  claim if succeeds {
+    plain_form_size(result.entries) == plain_form_size(old given)
+  }
+
   claim if succeeds {
     every item: [u8] { count_of(result.entries, item) == count_of(old given, item) }
   }
@@ -87,7 +90,7 @@ pub fn Bag.of(take given: List<Entry>) -> Bag fails CountOverflow {
     invariant total == entries.sum(kept => kept.count)
     invariant total == given[..at].sum(each => each.count)
     invariant bytes_in(entries) == bytes_in(given[..at])
-    invariant listed_size(entries) == listed_size(given[..at])
+    invariant plain_form_size(entries) == plain_form_size(given[..at])
     invariant if entries.size > 0 {
       every i in at..given.size { entries[entries.size - 1].item <= given[i].item }
     }
@@ -113,6 +116,7 @@ pub proof fn same_counts_same_bag(a: Bag, b: Bag) {
   same_counts_same_entries(a.entries, b.entries)
 }
 
+// Whether these could be a Bag's entries.
 pub spec fn is_canonical(entries: [Entry]) -> Bool {
   (every i in 1..entries.size { entries[i - 1].item < entries[i].item })
     and (every entry in entries { entry.count > 0 })
@@ -141,20 +145,20 @@ proof fn count_up_to_first(entries: [Entry], item: [u8]) {
   if entries.size > 0 { count_up_to_first(entries[1..], item) }
 }
 
-pub proof fn listing_keeps_counts(entries: [Entry], item: [u8]) {
-  claim listed(entries).count_of(item) == count_of(entries, item)
+pub proof fn expanding_keeps_counts(entries: [Entry], item: [u8]) {
+  claim expanded(entries).count_of(item) == count_of(entries, item)
 
-  if entries.last() is some(last) { listing_keeps_counts(entries[..entries.size - 1], item) }
+  if entries.last() is some(last) { expanding_keeps_counts(entries[..entries.size - 1], item) }
 }
 
-pub proof fn listing_is_sorted(entries: [Entry]) {
+pub proof fn expanding_keeps_order(entries: [Entry]) {
   require is_canonical(entries)
 
-  spec items = listed(entries)
+  spec items = expanded(entries)
   claim every i in 1..items.size { items[i - 1] <= items[i] }
   claim if entries.size > 0 {
     items.size > 0 and items[items.size - 1] == entries[entries.size - 1].item
   }
 
-  if entries.size > 0 { listing_is_sorted(entries[..entries.size - 1]) }
+  if entries.size > 0 { expanding_keeps_order(entries[..entries.size - 1]) }
 }

@@ -2,13 +2,14 @@
 
 import leb128
 import ./bag {
-  Bag, Count, Entry, OwnedEntry, after_first, is_canonical, is_first, listed_size, prefixed_size,
+  Bag, Count, Entry, OwnedEntry, after_first, is_canonical, is_first, plain_form_size,
+  prefixed_size,
 }
 import ./wire { Damaged, Input, is_cut_from }
 
-pub spec fn form_of(entries: [Entry]) -> List<u8> {
+pub spec fn bytes_of(entries: [Entry]) -> List<u8> {
   first = entries.first() else return []
-  copies(first.item, first.count) + form_of(entries[1..])
+  copies(first.item, first.count) + bytes_of(entries[1..])
 }
 
 spec fn copies(item: [u8], count: Int) -> List<u8> {
@@ -17,11 +18,11 @@ spec fn copies(item: [u8], count: Int) -> List<u8> {
 
 // Says whether the form would take at most `budget` bytes, without writing what may be far more.
 pub fn fits(bag: Bag, budget: Size) -> Bool {
-  claim result == (listed_size(bag.entries) <= budget)
+  claim result == (plain_form_size(bag.entries) <= budget)
 
   var size = i128(0)
   for at, entry in bag.entries {
-    invariant size == listed_size(bag.entries[..at]) and size <= budget
+    invariant size == plain_form_size(bag.entries[..at]) and size <= budget
 
     size += i128(entry.count) * (wire.varint_size(u64(entry.item.size)) + entry.item.size)
     if size > budget { return false }
@@ -31,11 +32,11 @@ pub fn fits(bag: Bag, budget: Size) -> Bool {
 }
 
 pub fn write(edit out: List<u8>, bag: Bag) {
-  claim out.size == old out.size + listed_size(bag.entries)
-  claim out == old out + form_of(bag.entries)
+  claim out.size == old out.size + plain_form_size(bag.entries)
+  claim out == old out + bytes_of(bag.entries)
 
   for at, entry in bag.entries {
-    invariant out + form_of(bag.entries[at..]) == old out + form_of(bag.entries)
+    invariant out + bytes_of(bag.entries[at..]) == old out + bytes_of(bag.entries)
 
     spec start = out
     for written in 0..entry.count {
@@ -55,7 +56,7 @@ pub spec fn Reader.holds(self, entries: [Entry]) -> Bool {
   opaque
   is_canonical(entries)
     and @remaining == entries.sum(entry => entry.count)
-    and @input.rest == form_of(entries)
+    and @input.rest == bytes_of(entries)
 }
 
 // The same, for bytes that were cut short.
@@ -63,7 +64,7 @@ pub spec fn Reader.holds_cut(self, entries: [Entry]) -> Bool {
   opaque
   is_canonical(entries)
     and @remaining == entries.sum(entry => entry.count)
-    and is_cut_from(@input.rest, form_of(entries))
+    and is_cut_from(@input.rest, bytes_of(entries))
 }
 
 // Whether the next item has to sort after this one.
@@ -115,7 +116,7 @@ pub fn Reader.next(edit self) -> OwnedEntry? fails Damaged {
         entries.size > 0
           and item == entries[0].item
           and count <= entries[0].count
-          and @input.rest == copies(item, entries[0].count - count) + form_of(entries[1..])
+          and @input.rest == copies(item, entries[0].count - count) + bytes_of(entries[1..])
       }
     }
 
@@ -126,7 +127,7 @@ pub fn Reader.next(edit self) -> OwnedEntry? fails Damaged {
           and count <= entries[0].count
           and is_cut_from(
             @input.rest,
-            copies(item, entries[0].count - count) + form_of(entries[1..]),
+            copies(item, entries[0].count - count) + bytes_of(entries[1..]),
           )
       }
     }

@@ -13,7 +13,7 @@ part tree/branches, tree/order, tree/form
 
 import leb128
 import ./adaptive { Flag, Number }
-import ./bag { Bag, Count, Entry, OwnedEntry, after_first, is_first }
+import ./bag { Bag, Count, Entry, OwnedEntry, after_first, is_canonical, is_first }
 import ./bits { agree, bit, bit_at, is_path_to }
 import ./range_coder { BitCount, Decoder, Encoder, Interval }
 import ./splits { Splits }
@@ -168,8 +168,8 @@ pub fn write(edit out: List<u8>, bag: Bag) {
   var writer = Writer { walk: Walk.new(summary), encoder: Encoder.new(), tails: [] }
   summary.write(edit writer.encoder, bag.total)
   for at in 0..bag.entries.size {
-    spec whole = start_of(bag).ending(bag.entries)
-    spec rest = writer.progress().ending(bag.entries[at..])
+    spec whole = start_of(bag).rest_coded(bag.entries)
+    spec rest = writer.progress().rest_coded(bag.entries[at..])
 
     invariant writer.progress().is_before(bag.entries[at..])
     invariant rest.interval == whole.interval and writer.tails + rest.tails == whole.tails
@@ -280,11 +280,11 @@ pub spec fn Reader.holds_cut(self, entries: [Entry]) -> Bool {
 // the Writer wrote for these entries.
 spec fn Reader.missing_tail_bytes(self, entries: [Entry]) -> Int? {
   if not @progress().is_before(entries) { return none }
-  ending = @progress().ending(entries)
+  rest = @progress().rest_coded(entries)
   is_written = leads_to(@item, @walk.pending, entries)
-    and ending.interval.ends_as(@decoder.bytes)
-    and ending.tails.starts_with(@tails.rest)
-  if is_written { ending.tails.size - @tails.rest.size } else { none }
+    and rest.interval.ends_as(@decoder.bytes)
+    and rest.tails.starts_with(@tails.rest)
+  if is_written { rest.tails.size - @tails.rest.size } else { none }
 }
 
 // Whether the bytes that are left begin with what the Writer wrote in `step`, or end inside it.
@@ -336,7 +336,7 @@ pub fn Reader.new(take input: Input, total: Count) -> Reader fails Damaged {
   prove every bag: Bag {
     if bag.total > 0 {
       bag.entries.size
-        <= max_items_per_coded_byte * (start_of(bag).ending(bag.entries).interval.size + 1)
+        <= max_items_per_coded_byte * (start_of(bag).rest_coded(bag.entries).interval.size + 1)
     }
   } by {
     true_bags_are_within_the_limit(bag)

@@ -27,13 +27,13 @@ fn main() -> u8 {
   passed = [
     check("tree", tree, 1000),
     check("tight form", tight_form, 1000) and tight_form.size < tree.size,
-    check("plain form", listed_numbers(3_000_000), 3_000_000),
+    check("plain form", plain_form_of_numbers(3_000_000), 3_000_000),
   ]
 
   if passed.has(false) { 1 } else { 0 }
 }
 
-fn listed_numbers(count: Size) -> List<u8> {
+fn plain_form_of_numbers(count: Size) -> List<u8> {
   var packed = List<u8>()
   leb128.put(edit packed, u64(2 * count))
   for number in 0..count {

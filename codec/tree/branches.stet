@@ -34,13 +34,7 @@ spec fn leads_to(previous: [u8], pending: [Branch], entries: [Entry]) -> Bool {
 
 // Whether the entries are a bag's, or the last of those, and the branches cover them.
 spec fn is_ready(pending: [Branch], entries: [Entry], longest: Int) -> Bool {
-  is_ascending(entries) and covers(pending, entries, longest)
-}
-
-spec fn is_ascending(entries: [Entry]) -> Bool {
-  every j in 0..entries.size {
-    every i in 0..j { entries[i].item < entries[j].item }
-  }
+  is_canonical(entries) and covers(pending, entries, longest)
 }
 
 // How many items the branches could give without another split: each has a last one, and some can
@@ -82,7 +76,7 @@ spec fn Branch.past_end(self, has_ended: Bool) -> Branch {
 }
 
 proof fn ones_come_last(branch: Branch, entries: [Entry], longest: Int) {
-  require is_ascending(entries), branch.describes(entries, longest), not branch.can_end_an_item()
+  require is_canonical(entries), branch.describes(entries, longest), not branch.can_end_an_item()
 
   spec left = branch.left_size(entries)
   claim every i in left..branch.size { bit(entries[i].item, branch.depth) }

@@ -29,9 +29,7 @@ spec fn Walk.progress(self, interval: Interval) -> Progress {
 
 // Whether these are the entries that are left.
 spec fn Progress.is_before(self, entries: [Entry]) -> Bool {
-  is_ready(@pending, entries, @longest)
-    and (every entry in entries { entry.count > 0 })
-    and @repeats_left == entries.sum(entry => entry.count - 1)
+  is_ready(@pending, entries, @longest) and @repeats_left == entries.sum(entry => entry.count - 1)
 }
 
 // A split takes at least a bit, and turns one place for an item into at most four. So this never
@@ -147,9 +145,9 @@ spec fn Progress.after_repeats(self, repeats: Count) -> Progress {
 }
 
 // The interval after the last entry, and the tails that are still to come.
-spec data Ending { interval: Interval, tails: List<u8> }
+spec data CodedRest { interval: Interval, tails: List<u8> }
 
-spec fn Progress.ending(self, entries: [Entry]) -> Ending {
+spec fn Progress.rest_coded(self, entries: [Entry]) -> CodedRest {
   opaque
 
   require @is_before(entries)
@@ -158,10 +156,10 @@ spec fn Progress.ending(self, entries: [Entry]) -> Ending {
   claim result.interval.is_within(@interval)
   claim 3 * result.interval.bits_spent() >= @items_paid_for() + entries.size
 
-  if entries.is_empty() { return Ending { interval: @interval, tails: [] } }
+  if entries.is_empty() { return CodedRest { interval: @interval, tails: [] } }
   step = @entry_step(entries)
-  rest = step.progress.ending(entries[1..])
-  Ending { ..rest, tails: step.tail + rest.tails }
+  rest = step.progress.rest_coded(entries[1..])
+  CodedRest { ..rest, tails: step.tail + rest.tails }
 }
 
 spec fn Summary.interval(self, total: Count) -> Interval {
@@ -187,9 +185,9 @@ pub spec fn form_size(bag: Bag) -> Int {
 
   require bag.total > 0
 
-  ending = start_of(bag).ending(bag.entries)
-  coded_size = ending.interval.size + 1
-  leb128.encoding(coded_size).size + coded_size + ending.tails.size
+  whole = start_of(bag).rest_coded(bag.entries)
+  coded_size = whole.interval.size + 1
+  leb128.encoding(coded_size).size + coded_size + whole.tails.size
 }
 
 // Whether `bytes` are the tree form of the bag: a length, that many coded bytes, and the tails.
@@ -199,19 +197,19 @@ pub spec fn is_form_of(bytes: [u8], bag: Bag) -> Bool {
   claim if result { bag.total > 0 and bytes.size == form_size(bag) }
 
   if bag.total == 0 { return false }
-  ending = start_of(bag).ending(bag.entries)
-  coded_size = ending.interval.size + 1
+  whole = start_of(bag).rest_coded(bag.entries)
+  coded_size = whole.interval.size + 1
   length = leb128.encoding(coded_size)
   if bytes.size < length.size + coded_size { return false }
   coded = bytes[length.size..length.size + coded_size]
-  bytes == length + coded + ending.tails and ending.interval.holds(coded)
+  bytes == length + coded + whole.tails and whole.interval.holds(coded)
 }
 
 // The reader's limit on how many items a coded byte tells apart never refuses a true bag.
 proof fn true_bags_are_within_the_limit(bag: Bag) {
   require bag.total > 0
 
-  spec coded_size = start_of(bag).ending(bag.entries).interval.size + 1
+  spec coded_size = start_of(bag).rest_coded(bag.entries).interval.size + 1
   claim bag.entries.size <= max_items_per_coded_byte * coded_size
 }
 
