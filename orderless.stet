@@ -5,10 +5,10 @@
 
 pub module
 
-import leb128
 import ./codec/bag {
   after_first, bytes_in, is_ascending, is_first, is_start_of, expanded, repeated,
 }
+import ./codec/header { Header, claimed_count, has_tight_mark }
 import ./codec/plain
 import ./codec/tight
 import ./codec/tree
@@ -75,49 +75,51 @@ pub fn encode_counts(take entries: List<Entry>) -> List<u8> fails CountOverflow 
   encode_bag(Bag.of(entries))
 }
 
-// Whether `packed` is the bag in any form. The two ordinary ones begin with a varint, which is
-// twice the count of items, plus 1 for a tree.
+// Whether `packed` is a header, and then the bag in the form that it names.
 pub spec fn is_packing_of(packed: [u8], items: Bag) -> Bool {
   opaque
 
   claim if result { claimed_count(packed) == items.total }
 
-  plain_header = leb128.encoding(2 * items.total)
-  tree_header = leb128.encoding(2 * items.total + 1)
-  tight_start = leb128.encoding(tight_header) + leb128.encoding(items.total)
-  packed == plain_header + plain.bytes_of(items.entries)
-    or (packed.starts_with(tree_header) and tree.is_form_of(packed[tree_header.size..], items))
-    or (packed.starts_with(tight_start) and tight.is_form_of(packed[tight_start.size..], items))
+  if packed == plain_packing(items) { return true }
+  if items.total == 0 { return false }
+
+  tree_header = Header { form: :tree, count: items.total }.bytes()
+  tight_header = Header { form: :tight, count: items.total }.bytes()
+  (packed.starts_with(tree_header) and tree.is_form_of(packed[tree_header.size..], items))
+    or (packed.starts_with(tight_header) and tight.is_form_of(packed[tight_header.size..], items))
 }
 
-pub spec fn is_ordinary(packed: [u8]) -> Bool {
-  not packed.starts_with(leb128.encoding(tight_header))
+spec fn plain_packing(items: Bag) -> List<u8> {
+  Header { form: :plain, count: items.total }.bytes() + plain.bytes_of(items.entries)
 }
+
+pub spec fn is_ordinary(packed: [u8]) -> Bool { not has_tight_mark(packed) }
 
 // Whether neither ordinary form of the bag is smaller than `packed`, which is the plain one if that
 // ties.
 pub spec fn is_smallest(packed: [u8], items: Bag) -> Bool {
-  plain_header = leb128.encoding(2 * items.total)
-  tree_header = leb128.encoding(2 * items.total + 1)
-  plain_size = plain_header.size + bag.plain_form_size(items.entries)
+  count = items.total
+  plain_size = Header { form: :plain, count }.bytes().size + bag.plain_form_size(items.entries)
   packed.size <= plain_size
-    and (packed.size < plain_size or packed == plain_header + plain.bytes_of(items.entries))
-    and (items.total == 0 or packed.size <= tree_header.size + tree.form_size(items))
+    and (packed.size < plain_size or packed == plain_packing(items))
+    and (count == 0
+      or packed.size <= Header { form: :tree, count }.bytes().size + tree.form_size(items))
 }
 
 fn encode_bag(items: Bag) -> List<u8> {
   claim is_packing_of(result, items) and is_ordinary(result) and is_smallest(result, items)
 
-  header = 2 * u64(items.total)
+  plain_header = Header { form: :plain, count: items.total }
   var out = List<u8>()
   if items.total > 0 {
-    leb128.put(edit out, header + 1)
+    Header { form: :tree, count: items.total }.write(edit out)
     tree.write(edit out, items)
-    if not plain.fits(items, out.size - wire.varint_size(header)) { return out }
+    if not plain.fits(items, out.size - plain_header.size()) { return out }
     out.clear()
   }
 
-  leb128.put(edit out, header)
+  plain_header.write(edit out)
   plain.write(edit out, items)
   out
 }
@@ -145,10 +147,6 @@ pub fn encode_counts_tight(take entries: List<Entry>) -> List<u8> fails CountOve
   encode_bag_tight(Bag.of(entries))
 }
 
-// The tight form begins with this, and then the count of items. It would stand for a tree of no
-// items, so versions from before the tight form refuse it.
-const tight_header = 1
-
 fn encode_bag_tight(items: Bag) -> List<u8> {
   claim is_packing_of(result, items)
 
@@ -156,8 +154,7 @@ fn encode_bag_tight(items: Bag) -> List<u8> {
   if items.total == 0 { return ordinary }
 
   var out = List<u8>()
-  leb128.put(edit out, tight_header)
-  leb128.put(edit out, u64(items.total))
+  Header { form: :tight, count: items.total }.write(edit out)
   tight.write(edit out, items)
   if out.size < ordinary.size { out } else { ordinary }
 }
@@ -338,15 +335,6 @@ pub spec fn Reader.has_stopped_before(self, entries: [Entry]) -> Bool {
       and entries[0].item.size > @room)
 }
 
-spec fn claimed_count(packed: [u8]) -> Int? {
-  if leb128.end(packed, 0) == 0 { return none }
-  if leb128.first(packed) != tight_header { return Int(leb128.first(packed)) / 2 }
-
-  rest = packed[leb128.end(packed, 0)..]
-  count = Int(leb128.first(rest))
-  if leb128.end(rest, 0) > 0 and count <= Int.max_value() { count } else { none }
-}
-
 // Refuses bytes that claim more than `max_items` items, counting repeats. `max_bytes` limits the
 // sum of the lengths of the items that it returns, so it counts each different item once.
 //
@@ -385,24 +373,16 @@ pub fn Reader.new(packed: [u8], max_items: Count, max_bytes: Size) -> Reader
   }
 
   var input = Input { rest: packed }
-  header = input.varint()
-  claimed = if header == tight_header {
-    input.varint_up_to(Int.max_value())
-  } else {
-    Int(header / 2)
+  Header { form, count } = Header.read(edit input)
+  if count > max_items { fail TooManyItems { claimed: count, max_items } }
+
+  body: Body = match form {
+    :plain => :plain(plain.Reader { input, remaining: count })
+    :tree => :tree(tree.Reader.new(input, count))
+    :tight => :tight(tight.Reader.new(input, count))
   }
 
-  if claimed > max_items { fail TooManyItems { claimed, max_items } }
-
-  body: Body = if header == tight_header {
-    :tight(tight.Reader.new(input, claimed))
-  } else if header % 2 == 1 {
-    :tree(tree.Reader.new(input, claimed))
-  } else {
-    :plain(plain.Reader { input, remaining: claimed })
-  }
-
-  Reader { body, max_bytes, room: max_bytes, remaining: claimed }
+  Reader { body, max_bytes, room: max_bytes, remaining: count }
 }
 
 pub Reader is Iterator {
