@@ -5,9 +5,9 @@
 
 pub module
 
-import ./codec/bag {
-  after_first, bytes_in, is_ascending, is_first, is_start_of, expanded, repeated,
-}
+part orderless/packing, orderless/body
+
+import ./codec/bag { after_first, bytes_in, expanded, is_ascending, is_first, is_start_of }
 import ./codec/header { Header, claimed_count, has_tight_mark }
 import ./codec/plain
 import ./codec/tight
@@ -50,6 +50,9 @@ TooManyBytes is Shown {
   }
 }
 
+// Why a Reader has stopped.
+pub type ReadFailure = damaged(Damaged) | too_many_bytes(TooManyBytes)
+
 // Packs items of any lengths, which may repeat. Their order has no effect on the result.
 // Long items that are nearly the same are slow to pack, as README.md's "Long items" shows.
 pub fn encode(items: [List<u8>]) -> List<u8> {
@@ -75,55 +78,6 @@ pub fn encode_counts(take entries: List<Entry>) -> List<u8> fails CountOverflow 
   encode_bag(Bag.of(entries))
 }
 
-// Whether `packed` is a header, and then the bag in the form that it names.
-pub spec fn is_packing_of(packed: [u8], items: Bag) -> Bool {
-  opaque
-
-  claim if result { claimed_count(packed) == items.total }
-
-  if packed == plain_packing(items) { return true }
-  if items.total == 0 { return false }
-
-  tree_header = Header { form: :tree, count: items.total }.bytes()
-  tight_header = Header { form: :tight, count: items.total }.bytes()
-  (packed.starts_with(tree_header) and tree.is_form_of(packed[tree_header.size..], items))
-    or (packed.starts_with(tight_header) and tight.is_form_of(packed[tight_header.size..], items))
-}
-
-spec fn plain_packing(items: Bag) -> List<u8> {
-  Header { form: :plain, count: items.total }.bytes() + plain.bytes_of(items.entries)
-}
-
-pub spec fn is_ordinary(packed: [u8]) -> Bool { not has_tight_mark(packed) }
-
-// Whether neither ordinary form of the bag is smaller than `packed`, which is the plain one if that
-// ties.
-pub spec fn is_smallest(packed: [u8], items: Bag) -> Bool {
-  count = items.total
-  plain_size = Header { form: :plain, count }.bytes().size + bag.plain_form_size(items.entries)
-  packed.size <= plain_size
-    and (packed.size < plain_size or packed == plain_packing(items))
-    and (count == 0
-      or packed.size <= Header { form: :tree, count }.bytes().size + tree.form_size(items))
-}
-
-fn encode_bag(items: Bag) -> List<u8> {
-  claim is_packing_of(result, items) and is_ordinary(result) and is_smallest(result, items)
-
-  plain_header = Header { form: :plain, count: items.total }
-  var out = List<u8>()
-  if items.total > 0 {
-    Header { form: :tree, count: items.total }.write(edit out)
-    tree.write(edit out, items)
-    if not plain.fits(items, out.size - plain_header.size()) { return out }
-    out.clear()
-  }
-
-  plain_header.write(edit out)
-  plain.write(edit out, items)
-  out
-}
-
 // Like `encode`, for items that have a shape, such as UUIDs as text. It doesn't pay for byte values
 // that no item has at a position, and pays only once for a start or an ending that they all share.
 // It's slower, takes far more memory on long items, and returns just what `encode` does unless it
@@ -145,18 +99,6 @@ pub fn encode_counts_tight(take entries: List<Entry>) -> List<u8> fails CountOve
   }
 
   encode_bag_tight(Bag.of(entries))
-}
-
-fn encode_bag_tight(items: Bag) -> List<u8> {
-  claim is_packing_of(result, items)
-
-  ordinary = encode_bag(items)
-  if items.total == 0 { return ordinary }
-
-  var out = List<u8>()
-  Header { form: :tight, count: items.total }.write(edit out)
-  tight.write(edit out, items)
-  if out.size < ordinary.size { out } else { ordinary }
 }
 
 // Returns all the items in sorted order, each as many times as it was packed.
@@ -237,28 +179,11 @@ pub fn decode(packed: [u8], max_items: Count, max_bytes: Size) -> List<List<u8>>
     size = i128(entry.count) * entry.item.size
     if size > room { fail TooManyBytes { max_bytes } }
     room -= Int(size)
-    push_copies(edit items, entry)
+    bag.push_copies(edit items, entry)
     spec entries_read += 1
   }
 
   items
-}
-
-fn push_copies(edit items: List<List<u8>>, take entry: OwnedEntry) {
-  require entry.count > 0
-
-  claim items == old items + repeated(old entry.item, old entry.count)
-  claim items.size == old items.size + old entry.count
-  claim items.sum(item => item.size)
-    == (old items).sum(item => item.size) + old entry.count * old entry.item.size
-
-  for pushed in 0..entry.count - 1 {
-    invariant items == old items + repeated(entry.item, pushed)
-
-    items.push(entry.item)
-  }
-
-  items.push(take entry.item)  // The last one needs no copy.
 }
 
 // Streams the items back in sorted order, singly or in batches, and keeps only one between calls.
@@ -281,59 +206,6 @@ pub type Reader {
   claim if @body is :tree(reader) { @remaining == reader.remaining() and reader.is_consistent() }
   claim if @body is :tight(reader) { @remaining == reader.remaining() and reader.is_consistent() }
   claim if @body is :failed(:too_many_bytes(refusal)) { refusal.max_bytes == @max_bytes }
-
-type Body = plain(plain.Reader) | tree(tree.Reader) | tight(tight.Reader) | failed(ReadFailure)
-
-// Why a Reader has stopped.
-pub type ReadFailure = damaged(Damaged) | too_many_bytes(TooManyBytes)
-
-// Whether the bytes that are left are the packing of these entries.
-pub spec fn Reader.holds(self, entries: [Entry]) -> Bool {
-  match @body {
-    :plain(reader) => reader.holds(entries)
-    :tree(reader) => reader.holds(entries)
-    :tight(reader) => reader.holds(entries)
-    :failed(_) => false
-  }
-}
-
-// The same, for bytes that were cut short. A tight form that was cut short never opens.
-pub spec fn Reader.holds_cut(self, entries: [Entry]) -> Bool {
-  match @body {
-    :plain(reader) => reader.holds_cut(entries)
-    :tree(reader) => reader.holds_cut(entries)
-    :tight(_) | :failed(_) => false
-  }
-}
-
-// Whether the next item has to sort after this one.
-pub spec fn Reader.is_past(self, item: [u8]) -> Bool {
-  match @body {
-    :plain(reader) => reader.is_past(item)
-    :tree(reader) => reader.is_past(item)
-    :tight(reader) => reader.is_past(item)
-    :failed(_) => true
-  }
-}
-
-// The `max_bytes` that it was given.
-pub spec fn Reader.byte_limit(self) -> Int { @max_bytes }
-
-// How many more bytes of items it may return.
-pub spec fn Reader.bytes_allowed(self) -> Int { @room }
-
-// What an earlier call failed with, if one did.
-pub spec fn Reader.failure(self) -> ReadFailure? {
-  if @body is :failed(failure) { failure } else { none }
-}
-
-// Whether it has failed because the bytes ended, or else the first of these entries didn't fit.
-pub spec fn Reader.has_stopped_before(self, entries: [Entry]) -> Bool {
-  @failure() is some(:damaged(:truncated))
-    or (@failure() is some(:too_many_bytes(_))
-      and entries.size > 0
-      and entries[0].item.size > @room)
-}
 
 // Refuses bytes that claim more than `max_items` items, counting repeats. `max_bytes` limits the
 // sum of the lengths of the items that it returns, so it counts each different item once.
@@ -373,16 +245,9 @@ pub fn Reader.new(packed: [u8], max_items: Count, max_bytes: Size) -> Reader
   }
 
   var input = Input { rest: packed }
-  Header { form, count } = Header.read(edit input)
-  if count > max_items { fail TooManyItems { claimed: count, max_items } }
-
-  body: Body = match form {
-    :plain => :plain(plain.Reader { input, remaining: count })
-    :tree => :tree(tree.Reader.new(input, count))
-    :tight => :tight(tight.Reader.new(input, count))
-  }
-
-  Reader { body, max_bytes, room: max_bytes, remaining: count }
+  header = Header.read(edit input)
+  if header.count > max_items { fail TooManyItems { claimed: header.count, max_items } }
+  Reader { body: Body.new(header, input), max_bytes, room: max_bytes, remaining: header.count }
 }
 
 pub Reader is Iterator {
@@ -551,19 +416,4 @@ pub fn Reader.next_batch(edit self, size: BatchSize) -> List<OwnedEntry>
   }
 
   batch
-}
-
-inline fn Body.next(edit self) -> OwnedEntry? fails TooManyBytes | Damaged {
-  proved require if self is :tree(reader) { reader.remaining() <= Int.max_value() }
-  proved require if self is :tight(reader) {
-    reader.remaining() <= Int.max_value() and reader.is_consistent()
-  }
-
-  match edit self {
-    :plain(reader) => reader.next()
-    :tree(reader) => reader.next()
-    :tight(reader) => reader.next()
-    :failed(:damaged(damage)) => fail damage
-    :failed(:too_many_bytes(refusal)) => fail refusal
-  }
 }

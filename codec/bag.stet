@@ -107,6 +107,23 @@ pub fn Bag.of(take given: List<Entry>) -> Bag fails CountOverflow {
   Bag { entries, total }
 }
 
+pub fn push_copies(edit items: List<List<u8>>, take entry: OwnedEntry) {
+  require entry.count > 0
+
+  claim items == old items + repeated(old entry.item, old entry.count)
+  claim items.size == old items.size + old entry.count
+  claim items.sum(item => item.size)
+    == (old items).sum(item => item.size) + old entry.count * old entry.item.size
+
+  for pushed in 0..entry.count - 1 {
+    invariant items == old items + repeated(entry.item, pushed)
+
+    items.push(entry.item)
+  }
+
+  items.push(take entry.item)  // The last one needs no copy.
+}
+
 // Two bags that hold each item equally often can't be told apart.
 pub proof fn same_counts_same_bag(a: Bag, b: Bag) {
   require every item: [u8] { count_of(a.entries, item) == count_of(b.entries, item) }
