@@ -21,8 +21,6 @@ pub type Total = Int where 1 <= it <= max_total
 // A symbol's part of a whole, which is `start..start + size` out of `0..total`.
 pub data Share { start: Size, size: Total, total: Total } where start + size <= total
 
-pub type BitCount = Int where 0 <= it <= 8
-
 type Range = Int where min_range <= it <= full_range
 
 pub type Encoder { out: List<u8>, low: Size, range: Range } where low < full_range
@@ -45,11 +43,6 @@ pub inline fn Encoder.put(edit self, share: Share) {
 
   step = @range / share.total
   @narrow(step * share.start, step * share.size)
-}
-
-// Writes bits that are as likely to be 0 as 1.
-pub inline fn Encoder.put_bits(edit self, bits: Size, count: BitCount) {
-  @put(Share { start: bits, size: 1, total: 1 << count })
 }
 
 // Writes one of `total` numbers that are equally likely.
@@ -183,23 +176,7 @@ pub inline fn Decoder.consume(edit self, share: Share) fails Damaged {
   @range = range
 }
 
-pub inline fn Decoder.bits(edit self, count: BitCount) -> Size fails Damaged {
-  claim @bytes == old @bytes
-  claim every written: Size {
-    if written < 1 << count and (old self).interval().after_bits(written, count).holds(@bytes) {
-      succeeds and result == written
-    }
-  }
-
-  claim if succeeds {
-    result < 1 << count and @interval() == (old self).interval().after_bits(result, count)
-  }
-
-  bits = @peek(1 << count)
-  @consume(Share { start: bits, size: 1, total: 1 << count })
-  bits
-}
-
+// Undoes `put_below`.
 pub inline fn Decoder.below(edit self, total: Total) -> Size fails Damaged {
   claim @bytes == old @bytes
   claim every written: Size {

@@ -49,8 +49,8 @@ test "the decoder stops where its bytes do" {
   expect Decoder.new([]) fails :malformed
 
   var decoder = Decoder.new("a")
-  expect decoder.bits(8) == 'a'
-  expect decoder.bits(1) fails :malformed
+  expect decoder.below(256) == 'a'
+  expect decoder.below(2) fails :malformed
 }
 
 test "a point that rounding left to no symbol is refused" {

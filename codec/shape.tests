@@ -64,7 +64,7 @@ test "a shared byte costs a byte, and an open position almost nothing" {
 test "a list that goes on past 255 is refused" {
   var encoder = Encoder.new(), count = Number.new()
   count.write(edit encoder, 2, 0, 255)
-  for _ in 0..10 { encoder.put_bits(255, 8) }
+  for _ in 0..10 { encoder.put_below(255, 256) }
   bytes = encoder.finish()
 
   var decoder = Decoder.new(bytes)

@@ -38,7 +38,7 @@ pub spec fn Splits.coded(self, interval: Interval, size: Size, left: Size) -> Co
   minority = min(left, size - left)
   sized = @minority_coded(interval, size, minority)
   if 2 * minority == size { return sized }
-  Coded { ..sized, interval: sized.interval.after_bits(Int(left > minority), 1) }
+  Coded { ..sized, interval: sized.interval.after_below(Int(left > minority), 2) }
 }
 
 spec fn Splits.minority_coded(
@@ -88,7 +88,7 @@ pub fn Splits.write(edit self, edit encoder: Encoder, size: Size, left: Size) {
     near_even_odds(size).write(edit encoder, size / 2 - minority)
   }
 
-  if 2 * minority < size { encoder.put_bits(Int(left > minority), 1) }
+  if 2 * minority < size { encoder.put_below(Int(left > minority), 2) }
 }
 
 // Returns how many of `size` items go left.
@@ -122,7 +122,7 @@ pub fn Splits.read(edit self, edit decoder: Decoder, size: Size) -> Size fails D
 
   if size <= max_exact_size { return exact_odds[size].read(edit decoder) }
   minority = @read_minority(edit decoder, size)
-  if 2 * minority < size and decoder.bits(1) == 1 { size - minority } else { minority }
+  if 2 * minority < size and decoder.below(2) == 1 { size - minority } else { minority }
 }
 
 inline fn Splits.read_minority(edit self, edit decoder: Decoder, size: Size) -> Size fails Damaged {

@@ -15,7 +15,7 @@ import leb128
 import ./adaptive { Flag, Number }
 import ./bag { Bag, Count, Entry, OwnedEntry, after_first, is_canonical, is_first }
 import ./bits { agree, bit, bit_at, is_path_to }
-import ./range_coder { BitCount, Decoder, Encoder, Interval }
+import ./range_coder { Decoder, Encoder, Interval }
 import ./splits { Splits }
 import ./wire { Damaged, Input, is_cut_from }
 
@@ -24,6 +24,8 @@ type Branch { size: Size, depth: Count, last_bit: Bool, min_length: Count }
   where size > 0 and min_length <= Size.largest() + 1 and depth <= 8 * min_length
 
 fn Branch.can_end_an_item(self) -> Bool { @depth == 8 * @min_length }
+
+type BitCount = Int where 0 <= it <= 8
 
 fn Branch.bits_left_in_byte(self) -> BitCount { (8 - @depth % 8) % 8 }
 
@@ -246,7 +248,7 @@ fn Writer.write_lone_item(edit self, branch: Branch, item: [u8]) {
   @walk.lengths.write(edit @encoder, item.size, branch.min_length, @walk.longest)
   bit_count = branch.bits_left_in_byte()
   if bit_count > 0 {
-    @encoder.put_bits(Int(item[branch.depth / 8]) % (1 << bit_count), bit_count)
+    @encoder.put_below(Int(item[branch.depth / 8]) % (1 << bit_count), 1 << bit_count)
   }
 
   @tails.extend(item[branch.depth.ceil_div(8)..])
@@ -603,6 +605,9 @@ fn Reader.read_lone_item(edit self, branch: Branch) fails Damaged {
 
   length = @walk.lengths.read(edit @decoder, branch.min_length, @walk.longest)
   bit_count = branch.bits_left_in_byte()
-  if bit_count > 0 { @item[branch.depth / 8] |= u8(@decoder.bits(bit_count)) }
+  if bit_count > 0 {
+    @item[branch.depth / 8] |= u8(@decoder.below(1 << bit_count))
+  }
+
   @item.extend(@tails.bytes(u64(length - @item.size)))
 }

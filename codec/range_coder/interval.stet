@@ -54,12 +54,6 @@ pub spec fn Interval.after(self, share: Share) -> Interval {
   widened(@low + step * share.start, step * share.size, @size)
 }
 
-pub spec fn Interval.after_bits(self, bits: Size, count: BitCount) -> Interval {
-  require bits < 1 << count
-
-  @after(Share { start: bits, size: 1, total: 1 << count })
-}
-
 pub spec fn Interval.after_below(self, number: Size, total: Total) -> Interval {
   require number < total
 

@@ -105,7 +105,7 @@ spec fn Progress.lone_item_step(self, branch: Branch, item: [u8]) -> Step {
   coded = @lengths.coded(@interval, item.size, branch.min_length, @longest)
   bit_count = branch.bits_left_in_byte()
   interval = if bit_count > 0 {
-    coded.interval.after_bits(Int(item[branch.depth / 8]) % (1 << bit_count), bit_count)
+    coded.interval.after_below(Int(item[branch.depth / 8]) % (1 << bit_count), 1 << bit_count)
   } else {
     coded.interval
   }
