@@ -10,6 +10,7 @@ import leb128
 import ./adaptive { Coded, Number }
 import ./bag { Bag, Count, Entry, OwnedEntry, after_first, is_canonical, is_first }
 import ./range_coder { Decoder, Encoder, Interval }
+import ./repeats { Repeats }
 import ./shape { Shape }
 import ./stems { Stems, max_head_bits, may_follow }
 import ./wire { Damaged, Input, is_cut_from }
@@ -50,27 +51,21 @@ fn Summary.read(edit input: Input, total: Count) -> Summary fails Damaged {
 }
 
 // What a writer and a reader both know as they go through the entries.
-type Walk { stems: Stems, repeats: Number, entries_left: Size, repeats_left: Count }
+type Walk { stems: Stems, repeats: Repeats, entries_left: Size }
 
-spec fn Walk.remaining(self) -> Int { @entries_left + @repeats_left }
+spec fn Walk.remaining(self) -> Int { @entries_left + @repeats.left }
 
 // Whether there's an entry left for any repeats that are left.
-spec fn Walk.is_consistent(self) -> Bool { @entries_left > 0 or @repeats_left == 0 }
+spec fn Walk.is_consistent(self) -> Bool { @entries_left > 0 or @repeats.left == 0 }
 
 fn Walk.new(summary: Summary, take shape: Shape) -> Walk {
   require summary.longest == shape.size()
 
   Walk {
     stems: Stems.new(shape, summary.distinct, summary.shortest),
-    repeats: Number.new(),
+    repeats: Repeats.new(summary.repeats),
     entries_left: summary.distinct,
-    repeats_left: summary.repeats,
   }
-}
-
-// The last entry has all the repeats that are left.
-fn Walk.min_repeats(self) -> Count {
-  if @entries_left == 1 { @repeats_left } else { 0 }
 }
 
 // The longest ending that all the items have.
@@ -166,9 +161,8 @@ fn Walk.write(edit self, edit encoder: Encoder, previous: [u8], stem: [u8], repe
   claim self == coded.model and encoder.interval() == coded.interval
 
   @stems.write(edit encoder, previous, stem)
-  @repeats.write(edit encoder, repeats, @min_repeats(), @repeats_left)
+  @repeats.write(edit encoder, repeats, is_last: @entries_left == 1)
   @entries_left -= 1
-  @repeats_left -= repeats
 }
 
 // Returns the next stem, and its item's repeats.
@@ -199,9 +193,8 @@ fn Walk.read(edit self, edit decoder: Decoder, previous: [u8]) -> (List<u8>, Cou
   }
 
   stem = @stems.read(edit decoder, previous)
-  repeats = @repeats.read(edit decoder, @min_repeats(), @repeats_left)
+  repeats = @repeats.read(edit decoder, is_last: @entries_left == 1)
   @entries_left -= 1
-  @repeats_left -= repeats
   (stem, repeats)
 }
 

@@ -16,6 +16,7 @@ import ./adaptive { Flag, Number }
 import ./bag { Bag, Count, Entry, OwnedEntry, after_first, is_canonical, is_first }
 import ./bits { agree, bit, bit_at, is_path_to }
 import ./range_coder { Decoder, Encoder, Interval }
+import ./repeats { Repeats }
 import ./splits { Splits }
 import ./wire { Damaged, Input, is_cut_from }
 
@@ -37,15 +38,14 @@ fn Branch.end_context(self) -> Size { min(@min_length, end_contexts - 1) }
 // What a writer and a reader both know as they go through the tree.
 type Walk {
   longest: Size,
-  repeats_left: Count,
   pending: List<Branch>,
   splits: Splits,
   ends: [Flag; end_contexts],
   lengths: Number,
-  repeats: Number,
+  repeats: Repeats,
 }
 
-spec fn Walk.remaining(self) -> Int { @pending.sum(branch => branch.size) + @repeats_left }
+spec fn Walk.remaining(self) -> Int { @pending.sum(branch => branch.size) + @repeats.left }
 
 // How many more splits and ends the next branch can have before it passes the longest length.
 spec fn steps_to_longest(pending: [Branch], longest: Int) -> Int {
@@ -56,14 +56,13 @@ spec fn steps_to_longest(pending: [Branch], longest: Int) -> Int {
 fn Walk.new(summary: Summary) -> Walk {
   Walk {
     longest: summary.longest,
-    repeats_left: summary.repeats,
     pending: [
       Branch { size: summary.distinct, depth: 0, last_bit: false, min_length: summary.shortest },
     ],
     splits: Splits.new(),
     ends: [Flag.new(); end_contexts],
     lengths: Number.new(),
-    repeats: Number.new(),
+    repeats: Repeats.new(summary.repeats),
   }
 }
 
@@ -89,11 +88,6 @@ inline fn Walk.divide(edit self, branch: Branch, left: Size) {
   if left > 0 {
     @pending.push(Branch { ..branch, size: left, depth, last_bit: false })
   }
-}
-
-// The last item has all the repeats that are left.
-fn Walk.min_repeats(self) -> Count {
-  if @pending.is_empty() { @repeats_left } else { 0 }
 }
 
 // `repeats` counts each item's copies after its first.
@@ -197,9 +191,7 @@ fn Writer.write_first(edit self, entries: [Entry]) {
   claim @progress() == step.progress and @tails == old @tails + step.tail
 
   @write_item(entries)
-  repeats = entries[0].count - 1
-  @walk.repeats.write(edit @encoder, repeats, @walk.min_repeats(), @walk.repeats_left)
-  @walk.repeats_left -= repeats
+  @walk.repeats.write(edit @encoder, entries[0].count - 1, is_last: @walk.pending.is_empty())
 }
 
 fn Writer.write_item(edit self, entries: [Entry]) {
@@ -261,7 +253,7 @@ pub spec fn Reader.remaining(self) -> Int { @walk.remaining() }
 
 // Whether there's an item left for any repeats that are left, and the branches are in order.
 pub spec fn Reader.is_consistent(self) -> Bool {
-  (@walk.repeats_left == 0 or not @walk.pending.is_empty()) and @is_in_order()
+  (@walk.repeats.left == 0 or not @walk.pending.is_empty()) and @is_in_order()
 }
 
 spec fn Reader.progress(self) -> Progress { @walk.progress(@decoder.interval()) }
@@ -405,8 +397,7 @@ pub fn Reader.next(edit self) -> OwnedEntry? fails Damaged {
     next_sorts_later(old self, previous, @item)
   }
 
-  repeats = @walk.repeats.read(edit @decoder, @walk.min_repeats(), @walk.repeats_left)
-  @walk.repeats_left -= repeats
+  repeats = @walk.repeats.read(edit @decoder, is_last: @walk.pending.is_empty())
   prove every entries: [Entry] {
     if (old self).missing_tail_bytes(entries) is not none {
       repeats + 1 == entries[0].count

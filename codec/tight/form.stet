@@ -9,7 +9,7 @@ spec fn Summary.bytes(self) -> List<u8> {
 spec fn Walk.can_code(self, previous: [u8], stem: [u8], repeats: Count) -> Bool {
   @entries_left > 0
     and @stems.can_code(previous, stem)
-    and @min_repeats() <= repeats <= @repeats_left
+    and @repeats.can_code(repeats, is_last: @entries_left == 1)
 }
 
 // What writing an entry does to the walk and the interval.
@@ -23,14 +23,8 @@ spec fn Walk.coded(
   require @can_code(previous, stem, repeats)
 
   after_stem = @stems.coded(interval, previous, stem)
-  counted = @repeats.coded(after_stem.interval, repeats, @min_repeats(), @repeats_left)
-  model = Walk {
-    stems: after_stem.model,
-    repeats: counted.model,
-    entries_left: @entries_left - 1,
-    repeats_left: @repeats_left - repeats,
-  }
-
+  counted = @repeats.coded(after_stem.interval, repeats, is_last: @entries_left == 1)
+  model = Walk { stems: after_stem.model, repeats: counted.model, entries_left: @entries_left - 1 }
   Coded { model, interval: counted.interval }
 }
 
@@ -38,7 +32,7 @@ spec fn Walk.coded(
 spec fn Walk.is_before(self, previous: [u8], entries: [Entry], ending: [u8]) -> Bool {
   is_canonical(entries)
     and @entries_left == entries.size
-    and @repeats_left == entries.sum(entry => entry.count - 1)
+    and @repeats.left == entries.sum(entry => entry.count - 1)
     and (every entry in entries {
       entry.item.ends_with(ending) and @stems.fits(stem_of(entry.item, ending.size))
     })

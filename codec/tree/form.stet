@@ -5,19 +5,17 @@ part of tree
 // A Walk, with the interval that the coder has reached.
 spec data Progress {
   longest: Size,
-  repeats_left: Count,
   pending: List<Branch>,
   splits: Splits,
   ends: List<Flag>,
   lengths: Number,
-  repeats: Number,
+  repeats: Repeats,
   interval: Interval,
 } where ends.size == end_contexts
 
 spec fn Walk.progress(self, interval: Interval) -> Progress {
   Progress {
     longest: @longest,
-    repeats_left: @repeats_left,
     pending: @pending,
     splits: @splits,
     ends: @ends,
@@ -29,7 +27,7 @@ spec fn Walk.progress(self, interval: Interval) -> Progress {
 
 // Whether these are the entries that are left.
 spec fn Progress.is_before(self, entries: [Entry]) -> Bool {
-  is_ready(@pending, entries, @longest) and @repeats_left == entries.sum(entry => entry.count - 1)
+  is_ready(@pending, entries, @longest) and @repeats.left == entries.sum(entry => entry.count - 1)
 }
 
 // A split takes at least a bit, and turns one place for an item into at most four. So this never
@@ -48,7 +46,7 @@ spec fn Progress.item_step(self, entries: [Entry]) -> Step {
   require entries.size > 0, is_ready(@pending, entries, @longest)
   decreases steps_to_longest(@pending, @longest)
 
-  claim result.progress.longest == @longest and result.progress.repeats_left == @repeats_left
+  claim result.progress.longest == @longest and result.progress.repeats.left == @repeats.left
   claim covers(result.progress.pending, entries[1..], @longest)
   claim leads_to(entries[0].item, result.progress.pending, entries[1..])
   claim result.progress.interval.is_within(@interval)
@@ -132,16 +130,10 @@ spec fn Progress.entry_step(self, entries: [Entry]) -> Step {
 }
 
 spec fn Progress.after_repeats(self, repeats: Count) -> Progress {
-  require repeats <= @repeats_left
+  require @repeats.can_code(repeats, is_last: @pending.is_empty())
 
-  least = if @pending.is_empty() { @repeats_left } else { 0 }
-  coded = @repeats.coded(@interval, repeats, least, @repeats_left)
-  Progress {
-    ..self,
-    repeats_left: @repeats_left - repeats,
-    repeats: coded.model,
-    interval: coded.interval,
-  }
+  coded = @repeats.coded(@interval, repeats, is_last: @pending.is_empty())
+  Progress { ..self, repeats: coded.model, interval: coded.interval }
 }
 
 // The interval after the last entry, and the tails that are still to come.
