@@ -13,32 +13,29 @@ import ./range_coder { Decoder, Encoder, Interval }
 import ./repeats { Repeats }
 import ./shape { Shape }
 import ./stems { Stems, max_head_bits, may_follow }
+import ./summary { Summary }
 import ./wire { Damaged, Input, is_cut_from }
 
-// `repeats` counts each item's copies after its first. The lengths are those of the stems.
-type Summary { distinct: Size, repeats: Count, shortest: Size, longest: Size }
-  where distinct > 0 and shortest <= longest
+fn write_summary(summary: Summary, edit out: List<u8>) {
+  claim out == old out + summary_bytes(summary)
 
-fn Summary.write(self, edit out: List<u8>) {
-  claim out == old out + @bytes()
-
-  leb128.put(edit out, u64(@distinct))
-  leb128.put(edit out, u64(@shortest))
-  leb128.put(edit out, u64(@longest))
+  leb128.put(edit out, u64(summary.distinct))
+  leb128.put(edit out, u64(summary.shortest))
+  leb128.put(edit out, u64(summary.longest))
 }
 
-fn Summary.read(edit input: Input, total: Count) -> Summary fails Damaged {
+fn read_summary(edit input: Input, total: Count) -> Summary fails Damaged {
   claim if succeeds { result.distinct + result.repeats == total }
   claim every written: Summary {
     if written.distinct + written.repeats == total
-        and (old input.rest).starts_with(written.bytes()) {
-      succeeds and result == written and old input.rest == written.bytes() + input.rest
+        and (old input.rest).starts_with(summary_bytes(written)) {
+      succeeds and result == written and old input.rest == summary_bytes(written) + input.rest
     }
   }
 
   claim every written: Summary {
     if written.distinct + written.repeats == total
-        and is_cut_from(old input.rest, written.bytes()) {
+        and is_cut_from(old input.rest, summary_bytes(written)) {
       fails :truncated
     }
   }
@@ -107,12 +104,8 @@ fn Layout.of(bag: Bag) -> Layout {
   claim result.describes(bag)
 
   ending = shared_ending(bag.entries)
-  all_stems = bag.entries.map(entry => stem_of(entry.item, ending.size))
-  shortest = all_stems.map(stem => stem.size).min() else never
-  shape = Shape.of(all_stems)
-  distinct = bag.entries.size
-  summary = Summary { distinct, repeats: bag.total - distinct, shortest, longest: shape.size() }
-  Layout { summary, ending, shape }
+  shape = Shape.of(bag.entries.map(entry => stem_of(entry.item, ending.size)))
+  Layout { summary: Summary.of(bag, ending.size), ending, shape }
 }
 
 pub fn write(edit out: List<u8>, bag: Bag) {
@@ -123,7 +116,7 @@ pub fn write(edit out: List<u8>, bag: Bag) {
   claim out.starts_with(old out) and is_form_of(out[old out.size..], bag)
 
   layout = Layout.of(bag)
-  layout.summary.write(edit out)
+  write_summary(layout.summary, edit out)
   wire.put_length_prefixed(edit out, layout.ending)
   wire.put_length_prefixed(edit out, layout.coded_bytes(bag))
 }
@@ -246,7 +239,7 @@ pub fn Reader.new(take input: Input, total: Count) -> Reader fails Damaged {
     }
   }
 
-  summary = Summary.read(edit input, total)
+  summary = read_summary(edit input, total)
   (ending, coded) = read_fields(edit input)
 
   // Without this, a few bytes could claim a shape, or an item, that takes gigabytes. A position

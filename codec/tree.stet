@@ -18,6 +18,7 @@ import ./bits { agree, bit, bit_at, is_path_to }
 import ./range_coder { Decoder, Encoder, Interval }
 import ./repeats { Repeats }
 import ./splits { Splits }
+import ./summary { Summary }
 import ./wire { Damaged, Input, is_cut_from }
 
 // The items that share their first `depth` bits. None of them is shorter than `min_length` bytes.
@@ -90,54 +91,32 @@ inline fn Walk.divide(edit self, branch: Branch, left: Size) {
   }
 }
 
-// `repeats` counts each item's copies after its first.
-type Summary { distinct: Size, repeats: Count, shortest: Size, longest: Size }
-
-spec fn Summary.describes(self, bag: Bag) -> Bool {
-  @distinct == bag.entries.size
-    and @repeats == bag.total - bag.entries.size
-    and every entry in bag.entries { @shortest <= entry.item.size <= @longest }
-}
-
-fn Summary.of(bag: Bag) -> Summary {
-  claim never panics
-  claim result.describes(bag)
-
-  var shortest = Size.largest(), longest: Size = 0
-  for entry in bag.entries {
-    shortest = min(shortest, entry.item.size)
-    longest = max(longest, entry.item.size)
-  }
-
-  Summary { distinct: bag.entries.size, repeats: bag.total - bag.entries.size, shortest, longest }
-}
-
-fn Summary.write(self, edit encoder: Encoder, total: Count) {
-  proved require @repeats < total, @shortest <= @longest, encoder.interval() == Interval.whole()
+fn write_summary(summary: Summary, edit encoder: Encoder, total: Count) {
+  proved require summary.repeats < total, encoder.interval() == Interval.whole()
 
   claim never panics
-  claim encoder.interval() == @interval(total)
+  claim encoder.interval() == summary_interval(summary, total)
 
+  Summary { repeats, shortest, longest, .. } = summary
   var number = Number.new()
-  number.write(edit encoder, @repeats, 0, total - 1)
-  number.write(edit encoder, @shortest, 0, Size.largest())
-  number.write(edit encoder, @longest - @shortest, 0, Size.largest() - @shortest)
+  number.write(edit encoder, repeats, 0, total - 1)
+  number.write(edit encoder, shortest, 0, Size.largest())
+  number.write(edit encoder, longest - shortest, 0, Size.largest() - shortest)
 }
 
 // A split takes at least a bit. It adds at most one branch and two places for an item to end, so a
 // coded byte can't tell more items apart than this, as `true_bags_are_within_the_limit` proves.
 const max_items_per_coded_byte = 32
 
-fn Summary.read(edit decoder: Decoder, total: Count, coded_size: Size) -> Summary fails Damaged {
+fn read_summary(edit decoder: Decoder, total: Count, coded_size: Size) -> Summary fails Damaged {
   proved require decoder.interval() == Interval.whole()
 
   claim decoder.bytes == old decoder.bytes
   claim every written: Summary {
     if written.distinct + written.repeats == total
-        and 0 < written.distinct <= max_items_per_coded_byte * coded_size
-        and written.shortest <= written.longest
-        and written.interval(total).holds(decoder.bytes) {
-      succeeds and result == written and decoder.interval() == written.interval(total)
+        and written.distinct <= max_items_per_coded_byte * coded_size
+        and summary_interval(written, total).holds(decoder.bytes) {
+      succeeds and result == written and decoder.interval() == summary_interval(written, total)
     }
   }
 
@@ -160,9 +139,9 @@ pub fn write(edit out: List<u8>, bag: Bag) {
   claim terminates
   claim out.starts_with(old out) and is_form_of(out[old out.size..], bag)
 
-  summary = Summary.of(bag)
+  summary = Summary.of(bag, ending_size: 0)
   var writer = Writer { walk: Walk.new(summary), encoder: Encoder.new(), tails: [] }
-  summary.write(edit writer.encoder, bag.total)
+  write_summary(summary, edit writer.encoder, bag.total)
   for at in 0..bag.entries.size {
     spec whole = start_of(bag).rest_coded(bag.entries)
     spec rest = writer.progress().rest_coded(bag.entries[at..])
@@ -338,7 +317,7 @@ pub fn Reader.new(take input: Input, total: Count) -> Reader fails Damaged {
 
   coded = input.length_prefixed()
   var decoder = Decoder.new(coded)
-  summary = Summary.read(edit decoder, total, coded.size)
+  summary = read_summary(edit decoder, total, coded.size)
   Reader { walk: Walk.new(summary), decoder, tails: input, item: [] }
 }
 

@@ -70,7 +70,7 @@ test "the largest count comes back" {
 // Writes a summary and some splits, which no real bag need have.
 fn forged(summary: Summary, splits: [(Size, Size)]) -> List<u8> {
   var encoder = Encoder.new(), model = Splits.new(), out = List<u8>()
-  summary.write(edit encoder, summary.distinct + summary.repeats)
+  write_summary(summary, edit encoder, summary.distinct + summary.repeats)
   for (size, left) in splits { model.write(edit encoder, size, left) }
   wire.put_length_prefixed(edit out, encoder.finish())
   out

@@ -2,8 +2,10 @@
 
 part of tight
 
-spec fn Summary.bytes(self) -> List<u8> {
-  leb128.encoding(@distinct) + leb128.encoding(@shortest) + leb128.encoding(@longest)
+spec fn summary_bytes(summary: Summary) -> List<u8> {
+  leb128.encoding(summary.distinct)
+    + leb128.encoding(summary.shortest)
+    + leb128.encoding(summary.longest)
 }
 
 spec fn Walk.can_code(self, previous: [u8], stem: [u8], repeats: Count) -> Bool {
@@ -142,7 +144,7 @@ spec fn Layout.gives(self, bytes: [u8], bag: Bag) -> Bool {
   coded_size = @interval(bag).size + 1
   if bytes.size < coded_size { return false }
   coded = bytes[bytes.size - coded_size..]
-  bytes == @summary.bytes() + fields(@ending, coded) and @interval(bag).holds(coded)
+  bytes == summary_bytes(@summary) + fields(@ending, coded) and @interval(bag).holds(coded)
 }
 
 spec fn fields(ending: [u8], coded: [u8]) -> List<u8> {

@@ -154,12 +154,13 @@ spec fn Progress.rest_coded(self, entries: [Entry]) -> CodedRest {
   CodedRest { ..rest, tails: step.tail + rest.tails }
 }
 
-spec fn Summary.interval(self, total: Count) -> Interval {
-  require total > 0, @shortest <= @longest
+spec fn summary_interval(summary: Summary, total: Count) -> Interval {
+  require total > 0
 
-  first = Number.new().coded(Interval.whole(), @repeats, 0, total - 1)
-  second = first.model.coded(first.interval, @shortest, 0, Size.largest())
-  second.model.coded(second.interval, @longest - @shortest, 0, Size.largest() - @shortest).interval
+  Summary { repeats, shortest, longest, .. } = summary
+  first = Number.new().coded(Interval.whole(), repeats, 0, total - 1)
+  second = first.model.coded(first.interval, shortest, 0, Size.largest())
+  second.model.coded(second.interval, longest - shortest, 0, Size.largest() - shortest).interval
 }
 
 // Where a walk is once the summary has been coded.
@@ -168,8 +169,8 @@ spec fn start_of(bag: Bag) -> Progress {
 
   claim result.is_before(bag.entries)
 
-  summary = Summary.of(bag)
-  Walk.new(summary).progress(summary.interval(bag.total))
+  summary = Summary.of(bag, ending_size: 0)
+  Walk.new(summary).progress(summary_interval(summary, bag.total))
 }
 
 pub spec fn form_size(bag: Bag) -> Int {
