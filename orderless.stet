@@ -155,21 +155,13 @@ pub fn decode(packed: [u8], max_items: Count, max_bytes: Size) -> List<List<u8>>
     invariant items.sum(item => item.size) + room == max_bytes and room <= reader.room
     invariant items.is_sorted() and (items.is_empty() or reader.is_past(items[items.size - 1]))
     invariant every packed_bag: Bag {
-      if is_packing_of(packed, packed_bag) {
-        entries = packed_bag.entries
-        0 <= entries_read <= entries.size
-          and reader.holds(entries[entries_read..])
-          and items == expanded(entries[..entries_read])
-          and bytes_in(entries[..entries_read]) + room == max_bytes
-      }
-    }
-
-    invariant every packed_bag: Bag {
       every whole: [u8] {
-        if is_packing_of(whole, packed_bag) and is_cut_from(packed, whole) {
+        if is_packing_of(whole, packed_bag) and whole.starts_with(packed) {
           entries = packed_bag.entries
           0 <= entries_read <= entries.size
-            and reader.holds_cut(entries[entries_read..])
+            and reader.missing_bytes(entries[entries_read..]) is some(missing)
+            and (missing > 0) == is_cut_from(packed, whole)
+            and items == expanded(entries[..entries_read])
             and bytes_in(entries[..entries_read]) + room == max_bytes
         }
       }

@@ -5,7 +5,7 @@ import ./bag {
   Bag, Count, Entry, OwnedEntry, after_first, is_canonical, is_first, plain_form_size,
   prefixed_size,
 }
-import ./wire { Damaged, Input, is_cut_from }
+import ./wire { Damaged, Input, is_cut_from, missing_from }
 
 pub spec fn bytes_of(entries: [Entry]) -> List<u8> {
   first = entries.first() else return []
@@ -51,20 +51,15 @@ pub fn write(edit out: List<u8>, bag: Bag) {
 
 pub data Reader { input: Input, remaining: Count }
 
-// Whether the bytes that are left are what `write` wrote for these entries.
-pub spec fn Reader.holds(self, entries: [Entry]) -> Bool {
+// How many bytes have been cut from the end of what `write` wrote for these entries, or none if the
+// bytes that are left aren't a start of that.
+pub spec fn Reader.missing_bytes(self, entries: [Entry]) -> Int? {
   opaque
-  is_canonical(entries)
-    and @remaining == entries.sum(entry => entry.count)
-    and @input.rest == bytes_of(entries)
-}
 
-// The same, for bytes that were cut short.
-pub spec fn Reader.holds_cut(self, entries: [Entry]) -> Bool {
-  opaque
-  is_canonical(entries)
-    and @remaining == entries.sum(entry => entry.count)
-    and is_cut_from(@input.rest, bytes_of(entries))
+  claim if result is some(missing) { missing >= 0 and (entries.size > 0 or missing == 0) }
+
+  if not is_canonical(entries) or @remaining != entries.sum(entry => entry.count) { return none }
+  missing_from(@input.rest, bytes_of(entries))
 }
 
 // Whether the next item has to sort after this one.
@@ -85,18 +80,13 @@ pub fn Reader.next(edit self) -> OwnedEntry? fails Damaged {
     }
   }
 
+  // What was written comes back, unless its bytes were cut short and have run out.
   claim every entries: [Entry] {
-    if (old self).holds(entries) {
-      succeeds and is_first(result, entries) and @holds(after_first(entries))
-    }
-  }
-
-  claim every entries: [Entry] {
-    if (old self).holds_cut(entries) {
+    if (old self).missing_bytes(entries) is some(missing) {
       if succeeds {
-        entries.size > 0 and is_first(result, entries) and @holds_cut(entries[1..])
+        is_first(result, entries) and @missing_bytes(after_first(entries)) == missing
       } else {
-        fails :truncated
+        fails :truncated and missing > 0
       }
     }
   }
@@ -112,32 +102,20 @@ pub fn Reader.next(edit self) -> OwnedEntry? fails Damaged {
   while count < @remaining {
     invariant 1 <= count <= @remaining and @remaining == old @remaining
     invariant every entries: [Entry] {
-      if (old self).holds(entries) {
-        entries.size > 0
-          and item == entries[0].item
+      if (old self).missing_bytes(entries) is some(missing) {
+        unread = copies(item, entries[0].count - count) + bytes_of(entries[1..])
+        item == entries[0].item
           and count <= entries[0].count
-          and @input.rest == copies(item, entries[0].count - count) + bytes_of(entries[1..])
+          and missing_from(@input.rest, unread) == missing
       }
     }
 
-    invariant every entries: [Entry] {
-      if (old self).holds_cut(entries) {
-        entries.size > 0
-          and item == entries[0].item
-          and count <= entries[0].count
-          and is_cut_from(
-            @input.rest,
-            copies(item, entries[0].count - count) + bytes_of(entries[1..]),
-          )
-      }
-    }
-
-    // What comes next is another copy, or else the second entry.
+    // What comes next is another copy, or else the second entry, though it may be cut short.
     prove every entries: [Entry] {
-      if (old self).holds(entries) {
+      if (old self).missing_bytes(entries) is not none {
         at = Int(count == entries[0].count)
-        at < entries.size
-          and @input.rest.starts_with(leb128.encoding(entries[at].item.size) + entries[at].item)
+        next = leb128.encoding(entries[at].item.size) + entries[at].item
+        @input.rest.starts_with(next) or is_cut_from(@input.rest, next)
       }
     }
 

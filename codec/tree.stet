@@ -19,7 +19,7 @@ import ./range_coder { Decoder, Encoder, Interval }
 import ./repeats { Repeats }
 import ./splits { Splits }
 import ./summary { Summary }
-import ./wire { Damaged, Input, is_cut_from }
+import ./wire { Damaged, Input, is_cut_from, missing_from }
 
 // The items that share their first `depth` bits. None of them is shorter than `min_length` bytes.
 type Branch { size: Size, depth: Count, last_bit: Bool, min_length: Count }
@@ -237,27 +237,17 @@ pub spec fn Reader.is_consistent(self) -> Bool {
 
 spec fn Reader.progress(self) -> Progress { @walk.progress(@decoder.interval()) }
 
-// Whether the bytes that are left are what the Writer wrote for these entries.
-pub spec fn Reader.holds(self, entries: [Entry]) -> Bool {
+// How many bytes have been cut from the end of what `write` wrote for these entries, or none if the
+// bytes that are left aren't a start of that. Once it has opened, only the tails can be short.
+pub spec fn Reader.missing_bytes(self, entries: [Entry]) -> Int? {
   opaque
-  @missing_tail_bytes(entries) == 0
-}
 
-// The same, for bytes that were cut short. Only the tails can be, once a Reader has opened.
-pub spec fn Reader.holds_cut(self, entries: [Entry]) -> Bool {
-  opaque
-  @missing_tail_bytes(entries) is some(missing) and missing > 0
-}
+  claim if result is some(missing) { missing >= 0 and (entries.size > 0 or missing == 0) }
 
-// How many bytes have been cut from the tails, or none unless what's left is otherwise just what
-// the Writer wrote for these entries.
-spec fn Reader.missing_tail_bytes(self, entries: [Entry]) -> Int? {
   if not @progress().is_before(entries) { return none }
   rest = @progress().rest_coded(entries)
-  is_written = leads_to(@item, @walk.pending, entries)
-    and rest.interval.ends_as(@decoder.bytes)
-    and rest.tails.starts_with(@tails.rest)
-  if is_written { rest.tails.size - @tails.rest.size } else { none }
+  is_written = leads_to(@item, @walk.pending, entries) and rest.interval.ends_as(@decoder.bytes)
+  if is_written { missing_from(@tails.rest, rest.tails) } else { none }
 }
 
 // Whether the bytes that are left begin with what the Writer wrote in `step`, or end inside it.
@@ -293,15 +283,15 @@ pub fn Reader.new(take input: Input, total: Count) -> Reader fails Damaged {
   claim never panics
   claim if succeeds { result.remaining() == total and result.is_consistent() }
   claim every bag: Bag {
-    if bag.total == total and is_form_of(old input.rest, bag) {
-      succeeds and result.holds(bag.entries)
-    }
-  }
-
-  claim every bag: Bag {
     every whole: [u8] {
-      if bag.total == total and is_form_of(whole, bag) and is_cut_from(old input.rest, whole) {
-        if succeeds { result.holds_cut(bag.entries) } else { fails :truncated }
+      if bag.total == total
+          and is_form_of(whole, bag)
+          and missing_from(old input.rest, whole) is some(missing) {
+        if succeeds {
+          result.missing_bytes(bag.entries) == missing
+        } else {
+          fails :truncated and missing > 0
+        }
       }
     }
   }
@@ -337,18 +327,13 @@ pub fn Reader.next(edit self) -> OwnedEntry? fails Damaged {
     }
   }
 
+  // What was written comes back, unless its bytes were cut short and have run out.
   claim every entries: [Entry] {
-    if (old self).holds(entries) {
-      succeeds and is_first(result, entries) and @holds(after_first(entries))
-    }
-  }
-
-  claim every entries: [Entry] {
-    if (old self).holds_cut(entries) {
+    if (old self).missing_bytes(entries) is some(missing) {
       if succeeds {
-        entries.size > 0 and is_first(result, entries) and @holds_cut(entries[1..])
+        is_first(result, entries) and @missing_bytes(after_first(entries)) == missing
       } else {
-        fails :truncated
+        fails :truncated and missing > 0
       }
     }
   }
@@ -366,7 +351,7 @@ pub fn Reader.next(edit self) -> OwnedEntry? fails Damaged {
   }
 
   prove every entries: [Entry] {
-    if @missing_tail_bytes(entries) is not none { @is_before_item(entries) }
+    if @missing_bytes(entries) is not none { @is_before_item(entries) }
   }
 
   @read_item()
@@ -378,15 +363,15 @@ pub fn Reader.next(edit self) -> OwnedEntry? fails Damaged {
 
   repeats = @walk.repeats.read(edit @decoder, is_last: @walk.pending.is_empty())
   prove every entries: [Entry] {
-    if (old self).missing_tail_bytes(entries) is not none {
+    if (old self).missing_bytes(entries) is not none {
       repeats + 1 == entries[0].count
         and @has_taken(old self, (old self).progress().entry_step(entries), entries[0].item)
     }
   }
 
   prove every entries: [Entry] {
-    if (old self).missing_tail_bytes(entries) is some(missing) {
-      @missing_tail_bytes(entries[1..]) == missing
+    if (old self).missing_bytes(entries) is some(missing) {
+      @missing_bytes(entries[1..]) == missing
     }
   }
 

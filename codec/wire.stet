@@ -32,6 +32,11 @@ pub spec fn is_cut_from(bytes: [u8], whole: [u8]) -> Bool {
   bytes.size < whole.size and whole.starts_with(bytes)
 }
 
+// How many of its last bytes `whole` has lost, which may be 0, or none if `bytes` aren't its start.
+pub spec fn missing_from(bytes: [u8], whole: [u8]) -> Int? {
+  if whole.starts_with(bytes) { whole.size - bytes.size } else { none }
+}
+
 // The bytes that haven't been read yet.
 pub data Input { rest: [u8] }
 

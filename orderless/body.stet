@@ -28,23 +28,23 @@ inline fn Body.next(edit self) -> OwnedEntry? fails TooManyBytes | Damaged {
   }
 }
 
-// Whether the bytes that are left are the packing of these entries.
-pub spec fn Reader.holds(self, entries: [Entry]) -> Bool {
+// How many bytes have been cut from the end of the packing of these entries, or none if the bytes
+// that are left aren't a start of that. A tight form that was cut short never opens.
+spec fn Reader.missing_bytes(self, entries: [Entry]) -> Int? {
   match @body {
-    :plain(reader) => reader.holds(entries)
-    :tree(reader) => reader.holds(entries)
-    :tight(reader) => reader.holds(entries)
-    :failed(_) => false
+    :plain(reader) => reader.missing_bytes(entries)
+    :tree(reader) => reader.missing_bytes(entries)
+    :tight(reader) => if reader.holds(entries) { 0 } else { none }
+    :failed(_) => none
   }
 }
 
-// The same, for bytes that were cut short. A tight form that was cut short never opens.
+// Whether the bytes that are left are the packing of these entries.
+pub spec fn Reader.holds(self, entries: [Entry]) -> Bool { @missing_bytes(entries) == 0 }
+
+// The same, for bytes that were cut short.
 pub spec fn Reader.holds_cut(self, entries: [Entry]) -> Bool {
-  match @body {
-    :plain(reader) => reader.holds_cut(entries)
-    :tree(reader) => reader.holds_cut(entries)
-    :tight(_) | :failed(_) => false
-  }
+  @missing_bytes(entries) is some(missing) and missing > 0
 }
 
 // Whether the next item has to sort after this one.
