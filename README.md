@@ -55,7 +55,7 @@ The tight form stores a start and an ending that all the items share just once. 
 
 **Tight packing finds no other pattern.** It doesn't use how often each value occurs, how one position depends on another, or text that moves about between fields of varying length.
 
-**A stray item can make all the others cost more,** since it adds its values to their positions, and shortens the start and the ending that all share. 100,000 URLs that differ only in a number take about 102,000 bytes, and 448,000 with `null` among them. So pack different kinds of identifier separately.
+**A stray item can make all the others cost more,** since it adds its values to their positions, and shortens the start and the ending that all share. 100,000 of the URLs in [Size and speed](#size-and-speed) take about 102,000 bytes, and 448,000 with `null` among them. So pack different kinds of identifier separately.
 
 ## Limits
 A megabyte can stand for hundreds of gigabytes of items, so both ways of reading require both limits. Reaching a limit exactly is allowed. For no limit, on bytes that you trust, pass `max_items: Int.max_value(), max_bytes: Size.largest()`.
